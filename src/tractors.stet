@@ -1,0 +1,98 @@
+// What a tractor can pull and what it burns, given the ground and its place in the convoy.
+// Weights are counted in drums of fuel.
+import ./route { Distance, Leg }
+
+// `pull` is its limit on hard, flat ice. It feels `sinks` percent of the snow's drag, and removes
+// `packs` percent of that drag for whoever follows. So a light leader suffers least, but a heavy
+// one leaves the best trail.
+pub table Tractor | title: Str | pull: Int | weight: Int | sinks: Int | packs: Int {
+  ox              | "Ox"       | 600       | 170         | 130        | 80
+  elk             | "Elk"      | 450       | 110         | 100        | 60
+  fox             | "Fox"      | 300       | 60          | 70         | 40
+}
+
+// A tractor that makes a second trip drives back empty, and hauls the rest of its sleds.
+pub type Trip = first | second
+
+// A place in the convoy. The leader's is 0.
+pub type Position = Int where 0 <= it <= 2
+
+pub type Order = [Tractor; 3] where it[0] != it[1] and it[0] != it[2] and it[1] != it[2]
+
+pub const heaviest_first: Order = [:ox, :elk, :fox]
+
+pub const all_orders: [Order; 6] = [
+  [:ox, :elk, :fox],
+  [:ox, :fox, :elk],
+  [:elk, :ox, :fox],
+  [:elk, :fox, :ox],
+  [:fox, :ox, :elk],
+  [:fox, :elk, :ox],
+]
+
+// How hard the going is, in percent of hard, flat ice.
+type Effort = Int where 85 <= it <= 300
+type SnowDrag = Int where 0 <= it <= 100
+
+// On hard, flat ice, one drum moves this much weight for a kilometer.
+const weight_km_per_drum = 1750
+
+pub fn position_of(order: Order, tractor: Tractor) -> Position {
+  claim order[result] == tractor
+
+  if order[0] == tractor { 0 } else if order[1] == tractor { 1 } else { 2 }
+}
+
+// Returns the order in which `tractor` has traded places with whichever is at `position`.
+pub fn swapped(order: Order, tractor: Tractor, position: Position) -> Order {
+  claim result[position] == tractor
+
+  var traded: [Tractor; 3] = order
+  traded.swap(position_of(order, tractor), position)
+  traded
+}
+
+fn packed_by(tractor: Tractor, drag: SnowDrag) -> SnowDrag { drag * (100 - tractor.packs) / 100 }
+
+// Second trips start once the whole convoy has passed.
+fn snow_drag(leg: Leg, order: Order, tractor: Tractor, trip: Trip) -> SnowDrag {
+  behind_one = packed_by(order[0], leg.snow.drag)
+  behind_two = packed_by(order[1], behind_one)
+  if trip is :second { return packed_by(order[2], behind_two) }
+  [leg.snow.drag, behind_one, behind_two][position_of(order, tractor)]
+}
+
+fn effort(leg: Leg, order: Order, tractor: Tractor, trip: Trip) -> Effort {
+  100 + leg.slope_drag() + snow_drag(leg, order, tractor, trip) * tractor.sinks / 100
+}
+
+// The heaviest load that the tractor may pull.
+pub fn limit(leg: Leg, order: Order, tractor: Tractor, trip: Trip) -> Int {
+  // It's the largest load that takes no more than the tractor's pull.
+  claim result * effort(leg, order, tractor, trip) <= tractor.pull * 100
+  claim (result + 1) * effort(leg, order, tractor, trip) > tractor.pull * 100
+
+  tractor.pull * 100 / effort(leg, order, tractor, trip)
+}
+
+// The fuel that the tractor burns on a trip. It makes no second trip without a load.
+pub fn burn(leg: Leg, order: Order, tractor: Tractor, trip: Trip, load: Size) -> Size {
+  // Nobody drives for free.
+  claim if trip is :first or load > 0 { result > 0 }
+
+  hauling = drums(leg.km, tractor.weight + load, effort(leg, order, tractor, trip))
+  match trip {
+    :first => hauling
+    :second if load == 0 => 0
+    :second => hauling + drums(leg.km, tractor.weight, effort(leg.reversed(), order, tractor, trip))
+  }
+}
+
+fn drums(km: Distance, weight: Int, going: Effort) -> Int {
+  (km * weight * going).ceil_div(100 * weight_km_per_drum)
+}
+
+// Whatever the order, a tractor can pull at least as much as it could if it were leading.
+pub proof fn a_trail_never_hurts(leg: Leg, order: Order, leading: Order, trip: Trip) {
+  claim limit(leg, order, leading[0], trip) >= limit(leg, leading, leading[0], :first)
+}
