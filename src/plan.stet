@@ -1,0 +1,81 @@
+// A way of hitching up for one leg: what it would cost, and whether it's allowed.
+import ./route { Leg }
+import ./sleds { Sled }
+import ./tractors { Order, Tractor, Trip }
+
+pub const days_per_trip = 2
+pub const crates_per_day = 2
+
+// `handover` is the food that has to be left over for the station at the end of this leg.
+pub data Plan { leg: Leg, order: Order, sleds: List<Sled>, handover: Size = 0 }
+
+pub data Cost { fuel: Size, food: Size, days: Size }
+
+pub type Refusal =
+  | overloaded(Tractor, Trip)
+  | hut_left_behind
+  | hut_taken_home
+  | short_of_fuel(Int)
+  | short_of_food(Int)
+
+pub fn Plan.load(self, tractor: Tractor, trip: Trip) -> Size { sleds.load(@sleds, tractor, trip) }
+
+pub fn Plan.limit(self, tractor: Tractor, trip: Trip) -> Int {
+  tractors.limit(@leg, @order, tractor, trip)
+}
+
+pub fn Plan.burn(self, tractor: Tractor, trip: Trip) -> Size {
+  tractors.burn(@leg, @order, tractor, trip, @load(tractor, trip))
+}
+
+// The tractors make their second trips together, so three take no longer than one.
+pub fn Plan.cost(self) -> Cost {
+  fuel = Tractor.all.sum(tractor => @burn(tractor, :first) + @burn(tractor, :second))
+  has_second_trip = Tractor.all.any(tractor => @load(tractor, :second) > 0)
+  days = if has_second_trip { 2 * days_per_trip } else { days_per_trip }
+  Cost { fuel, food: days * crates_per_day, days }
+}
+
+// Returns the first tractor and trip whose load is over its limit.
+pub fn Plan.overload(self) -> (Tractor, Trip)? {
+  claim (result is none) == @is_within_limits()
+
+  for tractor in Tractor.all {
+    if @load(tractor, :first) > @limit(tractor, :first) { return (tractor, :first) }
+    if @load(tractor, :second) > @limit(tractor, :second) { return (tractor, :second) }
+  }
+
+  none
+}
+
+pub spec fn Plan.is_within_limits(self) -> Bool {
+  every tractor in Tractor.all {
+    @load(tractor, :first) <= @limit(tractor, :first)
+      and @load(tractor, :second) <= @limit(tractor, :second)
+  }
+}
+
+// Returns why the convoy can't set out like this, or none if it can.
+pub fn Plan.refusal(self) -> Refusal? {
+  claim (result is none) == @is_allowed()
+
+  if @overload() is some((tractor, trip)) { return :overloaded(tractor, trip) }
+
+  has_hut = sleds.aboard(@sleds, :hut) > 0
+  if @leg.heading is :south and not has_hut { return :hut_left_behind }
+  if @leg.heading is :home and has_hut { return :hut_taken_home }
+
+  cost = @cost()
+  fuel_missing = cost.fuel - sleds.aboard(@sleds, :fuel)
+  food_missing = cost.food + @handover - sleds.aboard(@sleds, :food)
+  if fuel_missing > 0 { return :short_of_fuel(fuel_missing) }
+  if food_missing > 0 { return :short_of_food(food_missing) }
+  none
+}
+
+pub spec fn Plan.is_allowed(self) -> Bool {
+  @is_within_limits()
+    and (sleds.aboard(@sleds, :hut) > 0) == (@leg.heading is :south)
+    and sleds.aboard(@sleds, :fuel) >= @cost().fuel
+    and sleds.aboard(@sleds, :food) >= @cost().food + @handover
+}

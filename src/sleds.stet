@@ -1,0 +1,87 @@
+// The sleds: what each one carries, where it is, and which one is drawn from next.
+import ./route { Camp }
+import ./tractors { Tractor, Trip }
+
+pub const sled_count = 13
+pub const empty_weight = 10
+
+// A drum of fuel and a crate of food each weigh 1. The hut's amount is just its weight.
+pub table Cargo | capacity: Amount {
+  hut           | 90
+  fuel          | 80
+  food          | 30
+}
+
+pub type Amount = Int where 0 <= it <= 90
+
+// A position in the list of sleds, which never changes its order.
+pub type SledId = Int where 0 <= it < sled_count
+
+pub type Place = hitched(Tractor, Trip) | parked(Camp)
+
+pub data Sled { cargo: Cargo, amount: Amount, place: Place }
+
+pub fn Sled.full(cargo: Cargo, place: Place) -> Sled {
+  Sled { cargo, amount: cargo.capacity, place }
+}
+
+pub fn Sled.is_hitched(self) -> Bool { @place is :hitched(_, _) }
+
+// Whether the crew can reach this sled while the convoy is at `camp`.
+pub fn Sled.is_at(self, camp: Camp) -> Bool { @is_hitched() or @place == :parked(camp) }
+
+pub fn Sled.holds(self, cargo: Cargo) -> Amount {
+  if @cargo == cargo { @amount } else { 0 }
+}
+
+// The weight that a tractor pulls on a trip.
+pub fn load(sleds: [Sled], tractor: Tractor, trip: Trip) -> Size {
+  sleds.sum(sled => if sled.place == :hitched(tractor, trip) {
+    empty_weight + sled.amount
+  } else {
+    0
+  })
+}
+
+pub fn aboard(sleds: [Sled], cargo: Cargo) -> Size {
+  sleds.sum(sled => if sled.is_hitched() { sled.holds(cargo) } else { 0 })
+}
+
+pub fn parked_at(sleds: [Sled], camp: Camp, cargo: Cargo) -> Size {
+  sleds.sum(sled => if sled.place == :parked(camp) { sled.holds(cargo) } else { 0 })
+}
+
+pub spec fn total(sleds: [Sled], cargo: Cargo) -> Int { sleds.sum(sled => sled.holds(cargo)) }
+
+// Takes `wanted` from the hitched sleds. The emptiest goes first, so that sleds run dry one at a
+// time and can be dropped.
+pub fn draw(edit sleds: [Sled], cargo: Cargo, wanted: Size) {
+  proved require wanted <= aboard(sleds, cargo)
+  claim every kind: Cargo {
+    total(sleds, kind) == total(old sleds, kind) - if kind == cargo { wanted } else { 0 }
+  }
+
+  claim every kind: Cargo {
+    aboard(sleds, kind) == aboard(old sleds, kind) - if kind == cargo { wanted } else { 0 }
+  }
+
+  claim every id, was in old sleds {
+    if was.is_hitched() { sleds[id].place == was.place } else { sleds[id] == was }
+  }
+
+  for _ in 0..wanted {
+    id = emptiest_aboard(sleds, cargo) else panic("there's enough aboard")
+    sleds[id].amount -= 1
+  }
+}
+
+fn emptiest_aboard(sleds: [Sled], cargo: Cargo) -> Size? {
+  var emptiest: Size? = none
+  for id, sled in sleds {
+    if not sled.is_hitched() or sled.holds(cargo) == 0 { continue }
+    if emptiest is some(best) and sleds[best].amount <= sled.amount { continue }
+    emptiest = id
+  }
+
+  emptiest
+}
