@@ -1,0 +1,172 @@
+// One journey to the station and back. Every move of the game is a method here.
+import ./plan { Cost, Plan }
+import ./route { Camp, Route, RouteNumber, Stage }
+import ./sleds { Sled, SledId }
+import ./tractors { Order, Position, Tractor, Trip }
+
+pub const starting_fuel = 720
+
+// The crates that the station takes when the convoy arrives.
+pub const station_food = 24
+
+// `log` has what each leg cost, and `unloaded` is the fuel in the station's tank.
+pub type Expedition {
+  pub readonly route: Route,
+  pub readonly order: Order,
+  pub readonly sleds: List<Sled>,
+  pub readonly log: List<Cost> = [],
+  pub readonly unloaded: Size = 0,
+}
+  claim @sleds.size == sleds.sled_count and @log.size <= route.last_stage
+  // No fuel appears or vanishes.
+  claim sleds.total(@sleds, :fuel) + @unloaded + @log.sum(cost => cost.fuel) == starting_fuel
+  // Nothing changes what a leg has cost.
+  claim every pub method except [drive] { @log == old @log }
+  // Nothing touches a depot at another camp.
+  claim every pub method {
+    every id, was in old @sleds { was.is_at((old self).camp()) or @sleds[id] == was }
+  }
+
+// Where the fuel is. What's on a sled that's parked at the station counts as delivered.
+pub data Ledger { aboard: Int, in_depots: Int, delivered: Int, burned: Int }
+
+pub type CantUnload = not_at_station | not_fuel | sled_empty | sled_full | tank_empty
+
+pub fn Expedition.new(number: RouteNumber) -> Expedition {
+  Expedition {
+    route: Route.new(number),
+    order: tractors.heaviest_first,
+    sleds: [
+      Sled.full(:hut, :hitched(:ox, :first)),
+      Sled.full(:fuel, :hitched(:ox, :first)),
+      Sled.full(:fuel, :hitched(:ox, :first)),
+      Sled.full(:fuel, :hitched(:ox, :first)),
+      Sled.full(:fuel, :hitched(:ox, :first)),
+      Sled.full(:fuel, :hitched(:elk, :first)),
+      Sled.full(:fuel, :hitched(:elk, :first)),
+      Sled.full(:fuel, :hitched(:elk, :first)),
+      Sled.full(:fuel, :hitched(:fox, :first)),
+      Sled.full(:fuel, :hitched(:fox, :first)),
+      Sled.full(:food, :hitched(:elk, :first)),
+      Sled.full(:food, :hitched(:elk, :first)),
+      Sled.full(:food, :hitched(:fox, :first)),
+    ],
+  }
+}
+
+pub fn Expedition.stage(self) -> Stage { @log.size }
+
+pub fn Expedition.camp(self) -> Camp { route.camp_at(@stage()) }
+
+pub fn Expedition.is_home(self) -> Bool { @stage() == route.last_stage }
+
+pub fn Expedition.ledger(self) -> Ledger {
+  claim result.aboard + result.in_depots + result.delivered + result.burned == starting_fuel
+  claim result.aboard == sleds.aboard(@sleds, :fuel)
+  claim result.delivered == @unloaded + sleds.parked_at(@sleds, route.station, :fuel)
+  claim result.burned == @log.sum(cost => cost.fuel)
+
+  Ledger {
+    aboard: sleds.aboard(@sleds, :fuel),
+    in_depots: @sleds.sum(sled => {
+      if sled.place is :parked(camp) and camp != route.station { sled.holds(:fuel) } else { 0 }
+    }),
+    delivered: @unloaded + sleds.parked_at(@sleds, route.station, :fuel),
+    burned: @log.sum(cost => cost.fuel),
+  }
+}
+
+// The next leg as it's hitched now, or none once the convoy is home.
+pub fn Expedition.plan(self) -> Plan? {
+  leg = try @route.leg_at(@stage())
+  handover = if @stage() + 1 == route.leg_count { station_food } else { 0 }
+  Plan { leg, order: @order, sleds: @sleds, handover }
+}
+
+pub fn Expedition.hitch(edit self, id: SledId, tractor: Tractor, trip: Trip = :first) {
+  require @sleds[id].is_at(@camp())
+
+  @sleds[id].place = :hitched(tractor, trip)
+}
+
+pub fn Expedition.park(edit self, id: SledId) {
+  require @sleds[id].is_at(@camp())
+
+  @sleds[id].place = :parked(@camp())
+}
+
+pub fn Expedition.move_tractor(edit self, tractor: Tractor, position: Position) {
+  @order = tractors.swapped(@order, tractor, position)
+}
+
+// Moves one drum from a sled into the station's tank.
+pub fn Expedition.unload_drum(edit self, id: SledId) {
+  require @sleds[id].is_at(@camp())
+
+  if @camp() != route.station { fail CantUnload.not_at_station }
+  if @sleds[id].cargo is not :fuel { fail CantUnload.not_fuel }
+  if @sleds[id].amount == 0 { fail CantUnload.sled_empty }
+  @sleds[id].amount -= 1
+  @unloaded += 1
+}
+
+// Takes one drum back from the station's tank.
+pub fn Expedition.reload_drum(edit self, id: SledId) {
+  require @sleds[id].is_at(@camp())
+
+  if @camp() != route.station { fail CantUnload.not_at_station }
+  if @sleds[id].cargo is not :fuel { fail CantUnload.not_fuel }
+  if @sleds[id].amount >= sleds.Cargo.fuel.capacity { fail CantUnload.sled_full }
+  if @unloaded == 0 { fail CantUnload.tank_empty }
+  @sleds[id].amount += 1
+  @unloaded -= 1
+}
+
+// Drives the next leg, or fails with the plan's refusal.
+pub fn Expedition.drive(edit self) {
+  require not @is_home()
+  claim (old self).plan() is some(shown) and succeeds == shown.is_allowed()
+  claim if fails { identical(self, old self) }
+
+  // It costs exactly what the plan said.
+  claim if succeeds and (old self).plan() is some(shown) { @log == old @log + [shown.cost()] }
+  claim if succeeds and (old self).plan() is some(shown) {
+    sleds.total(@sleds, :food)
+      == sleds.total(old @sleds, :food) - shown.cost().food - shown.handover
+  }
+
+  // No tractor is overloaded.
+  claim if succeeds and (old self).plan() is some(shown) {
+    every tractor: Tractor {
+      every trip: Trip {
+        sleds.load(old @sleds, tractor, trip)
+          <= tractors.limit(shown.leg, old @order, tractor, trip)
+      }
+    }
+  }
+
+  // What's left behind isn't touched, even in the camp that the convoy leaves.
+  claim every id, was in old @sleds { was.is_hitched() or @sleds[id] == was }
+
+  next = @plan() else panic("the convoy isn't home yet")
+  if next.refusal() is some(refusal) { fail refusal }
+  cost = next.cost()
+  arrival = route.camp_at(@stage() + 1)
+  sleds.draw(edit @sleds, :fuel, cost.fuel)
+  sleds.draw(edit @sleds, :food, cost.food + next.handover)
+  arrive(edit @sleds, arrival)
+  @log.push(cost)
+}
+
+// Each tractor's sleds are coupled into one train again, and the hut stays at the station.
+fn arrive(edit train: [Sled], camp: Camp) {
+  claim sleds.total(train, :fuel) == sleds.total(old train, :fuel)
+  claim sleds.total(train, :food) == sleds.total(old train, :food)
+  claim every id, was in old train { was.is_hitched() or train[id] == was }
+
+  for id in 0..train.size {
+    :hitched(tractor, _) = train[id].place else continue
+    stays = train[id].cargo is :hut and camp == route.station
+    train[id].place = if stays { :parked(camp) } else { :hitched(tractor, :first) }
+  }
+}
