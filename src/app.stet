@@ -1,6 +1,99 @@
 // The state of the interface, and what the player can do to it. It knows nothing about the screen.
-import ./route { Route, RouteNumber }
+import ./expedition { Expedition }
+import ./route { RouteNumber }
+import ./sleds { Place, SledId }
+import ./tractors { Position, Tractor }
 
-pub type App { pub readonly route: Route }
+const depot_row = 3
 
-pub fn App.new(number: RouteNumber) -> App { App { route: Route.new(number) } }
+// What the cursor is on.
+pub type Pick = tractor(Tractor) | sled(SledId)
+
+// Why the last key did nothing.
+pub type Notice = pick_a_sled | hitch_it_first
+
+pub type App {
+  pub readonly journey: Expedition,
+  pub readonly pick: Pick,
+  pub notice: Notice? = none,
+}
+
+pub fn App.new(number: RouteNumber) -> App {
+  journey = Expedition.new(number)
+  App { pick: :tractor(journey.order[0]), journey }
+}
+
+pub fn App.sleds_in(self, place: Place) -> List<SledId> {
+  var found = List<SledId>()
+  for id, sled in @journey.sleds {
+    if sled.place == place { found.push(id) }
+  }
+
+  found
+}
+
+// All that can be picked, as it's laid out: a row for each train, and then the depot if there's
+// one.
+fn App.rows(self) -> List<List<Pick>> {
+  var rows = @journey.order.map(tractor => {
+    train = @sleds_in(:hitched(tractor, :first)) + @sleds_in(:hitched(tractor, :second))
+    var row: List<Pick> = [:tractor(tractor)]
+    for id in train { row.push(:sled(id)) }
+    row
+  })
+
+  depot = @sleds_in(:parked(@journey.camp()))
+  if not depot.is_empty() { rows.push(depot.map(id => Pick.sled(id))) }
+  rows
+}
+
+// Moves the cursor, which wraps around at the edges.
+pub fn App.move_cursor(edit self, right: Int, down: Int) {
+  rows = @rows()
+  from = rows.find_where(row => row.has(@pick)) else panic("the pick is in this camp")
+  column = rows[from].find(@pick) else panic("the pick is in this row")
+  to = (from + down).floor_mod(rows.size)
+
+  // The depot has no tractor, so its first sled is under the trains' second column.
+  shift = if from == to {
+    0
+  } else if from == depot_row {
+    1
+  } else if to == depot_row {
+    -1
+  } else {
+    0
+  }
+
+  nearest = (column + shift).clamp(0, rows[to].size - 1)
+  @pick = rows[to][(nearest + right).floor_mod(rows[to].size)]
+}
+
+// Hitches the picked sled to the tractor at this position, or moves the picked tractor there.
+pub fn App.send_to(edit self, position: Position) {
+  match @pick {
+    :tractor(tractor) => @journey.move_tractor(tractor, position)
+    :sled(id) => @journey.hitch(id, @journey.order[position])
+  }
+}
+
+pub fn App.park(edit self) {
+  id = @picked_sled() else return
+  @journey.park(id)
+}
+
+pub fn App.switch_trip(edit self) {
+  id = @picked_sled() else return
+  match @journey.sleds[id].place {
+    :hitched(tractor, :first) => @journey.hitch(id, tractor, :second)
+    :hitched(tractor, :second) => @journey.hitch(id, tractor, :first)
+    :parked(_) => @notice = :hitch_it_first
+  }
+}
+
+// If the cursor is on a tractor, this tells the player to pick a sled.
+fn App.picked_sled(edit self) -> SledId? {
+  if @pick is :sled(id) { return id }
+  @notice = :pick_a_sled
+  none
+}

@@ -1,7 +1,9 @@
 // Draws the route from the side, with the coast on the left and the station on the right.
 import extra/tui { Frame, Style }
+import ./expedition { Expedition }
 import ./paint
 import ./route { Camp, Route, Slope, Snow, Stage }
+import ./sleds
 
 pub const height = 7
 
@@ -11,6 +13,7 @@ const sea_level_row = 2
 const camp_row = 3
 const ground_row = 4
 const snow_row = 5
+const depot_row = 6
 
 // Heights are in eighths of a row.
 const blocks = [" ", "▁", "▂", "▃", "▄", "▅", "▆", "▇", "█"]
@@ -35,7 +38,8 @@ fn height_of(ground: Route, camp: Camp) -> Int {
   shelf_height + ground.legs[..camp].sum(leg => rise(leg.slope))
 }
 
-pub fn draw(edit frame: Frame, ground: Route, stage: Stage) {
+pub fn draw(edit frame: Frame, journey: Expedition) {
+  (ground, stage) = (journey.route, journey.stage())
   frame.put(0, sea_level_row, "~~~~", Style { color: :blue })
   for from in route.coast..route.station { draw_leg(edit frame, ground, from, stage) }
   for column in column_of(route.station)..frame.columns {
@@ -46,6 +50,7 @@ pub fn draw(edit frame: Frame, ground: Route, stage: Stage) {
   for camp in route.coast..=route.station {
     style = if camp == here { Style { bold: true, underline: true } } else { paint.plain }
     paint.centered(edit frame, column_of(camp), camp_row, route.camp_name(camp), style)
+    draw_depot(edit frame, journey, camp)
   }
 
   draw_on_ice(edit frame, ground, route.station, "⌂", paint.strong)
@@ -68,6 +73,17 @@ fn draw_leg(edit frame: Frame, ground: Route, from: Camp, stage: Stage) {
     ..style,
     color: snow_style(leg.snow).color,
   })
+}
+
+// The station has no depot, since what's left there is delivered.
+fn draw_depot(edit frame: Frame, journey: Expedition, camp: Camp) {
+  if camp == route.station { return }
+  fuel = sleds.parked_at(journey.sleds, camp, :fuel)
+  food = sleds.parked_at(journey.sleds, camp, :food)
+  drums = if fuel > 0 { "[{fuel}]" } else { "" }
+  crates = if food > 0 { "({food})" } else { "" }
+  column = column_of(camp) - (drums.size + crates.size) / 2
+  paint.line(edit frame, column, depot_row, [(drums, paint.fuel), (crates, paint.food)])
 }
 
 fn draw_ice(edit frame: Frame, column: Int, eighths: Int, style: Style) {

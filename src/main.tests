@@ -2,6 +2,7 @@
 import sockets { FakeSignals }
 import system { FakeEnv, FakeLog, FakeStdin, FakeStdout }
 import unix { FakeTerminal }
+import extra/tui
 
 with Env = FakeEnv.new(),
   Log = FakeLog.new(),
@@ -10,12 +11,19 @@ with Env = FakeEnv.new(),
   Stdout, Console = FakeStdout.new(),
   Terminal = FakeTerminal.new()
 
+// What the terminal showed just before the program left its screen.
+fn last_screen() -> Text {
+  var terminal_screen = tui.Pane.new(80, 24, 0)
+  _ = terminal_screen.push(Stdout.out.cut_bytes("\x1b[?1049l").0)
+  terminal_screen.frame(0).text()
+}
+
 test "q quits, and the terminal is put back" {
   // If the q were lost, the program would rightly keep running.
   run_as_written()
   Stdin.after(2s, "q")
   expect main() == 0 and Terminal.mode is :normal
-  expect Stdout.out.contains("Route 1")
+  expect last_screen().contains("Route 1")
 }
 
 test "Ctrl-C isn't a success" {
@@ -40,7 +48,7 @@ test "--route chooses the route" {
   run_as_written()
   Env.arguments = ["--route", "999"]
   Stdin.after(1s, "q")
-  expect main() == 0 and Stdout.out.contains("Route 999")
+  expect main() == 0 and last_screen().contains("Route 999")
 }
 
 test "a route that doesn't exist is refused" {

@@ -36,11 +36,11 @@ pub fn Plan.cost(self) -> Cost {
   Cost { fuel, food: days * crates_per_day, days }
 }
 
-// Returns the first tractor and trip whose load is over its limit.
+// Returns the foremost tractor whose load is over its limit, and on which trip.
 pub fn Plan.overload(self) -> (Tractor, Trip)? {
   claim (result is none) == @is_within_limits()
 
-  for tractor in Tractor.all {
+  for tractor in @order {
     if @load(tractor, :first) > @limit(tractor, :first) { return (tractor, :first) }
     if @load(tractor, :second) > @limit(tractor, :second) { return (tractor, :second) }
   }

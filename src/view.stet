@@ -1,13 +1,98 @@
-// What the screen shows, and what each key does.
+// What the screen shows, and what each key does. A view runs again after every key, so it only
+// changes the state inside a handler.
 import extra/term_ui as ui
+import extra/tui { Frame }
 import ./app { App }
 import ./chart
+import ./expedition { Expedition }
 import ./paint
+import ./plan { Plan }
+import ./route
+import ./sleds
+import ./words
+import ./yard
 
-// This runs again after every key, so it only changes the state inside a handler.
-pub fn show(edit app: App) {
-  ui.label(" SLED TRAINS SOUTH · Route {app.route.number}", style: paint.strong)
-  ui.canvas(height: :fixed(chart.height), (edit frame) => chart.draw(edit frame, app.route, 0))
-  if ui.is_pressed(:char('q'), help: "quit") { ui.quit() }
-  ui.key_help()
+const columns_needed = 80
+const rows_needed = 24
+
+pub fn show(edit state: App) {
+  ui.with_size((columns, rows) => {
+    // A screen that's cut off could hide a leg's cost, so the game waits for a larger one.
+    if columns < columns_needed or rows < rows_needed {
+      ui.text("Make the window at least {columns_needed} by {rows_needed}, or press q to quit.")
+      if ui.is_pressed(:char('q')) { ui.quit() }
+    } else {
+      margin = ((columns - columns_needed) / 2, (rows - rows_needed) / 2)
+      ui.column(height: :fill, padding: margin, () => game(edit state))
+    }
+  })
+}
+
+fn game(edit state: App) {
+  // A notice lasts until the next key.
+  ui.intercept_keys(_ => {
+    state.notice = none
+    false
+  })
+
+  ui.canvas(height: :fixed(1), (edit frame) => draw_title(edit frame, state.journey))
+  ui.canvas(height: :fixed(chart.height), (edit frame) => chart.draw(edit frame, state.journey))
+  if state.journey.plan() is some(next) { camp(edit state, next) }
+  if ui.is_pressed(:char('q')) { ui.quit() }
+}
+
+fn camp(edit state: App, next: Plan) {
+  ui.canvas(height: :fixed(1), (edit frame) => draw_quote(edit frame, state.journey, next))
+  ui.canvas(height: :fixed(yard.height), (edit frame) => yard.draw(edit frame, state, next))
+  status(state, next)
+  ui.canvas(height: :fixed(1), (edit frame) => draw_ledger(edit frame, state.journey))
+  ui.label(" ←↑↓→ pick  1 2 3 move  d leave  t 2nd trip  q quit", style: paint.faint)
+
+  if ui.is_pressed(:left) { state.move_cursor(-1, 0) }
+  if ui.is_pressed(:right) { state.move_cursor(1, 0) }
+  if ui.is_pressed(:up) { state.move_cursor(0, -1) }
+  if ui.is_pressed(:down) { state.move_cursor(0, 1) }
+  if ui.is_pressed(:char('1')) { state.send_to(0) }
+  if ui.is_pressed(:char('2')) { state.send_to(1) }
+  if ui.is_pressed(:char('3')) { state.send_to(2) }
+  if ui.is_pressed(:char('d')) { state.park() }
+  if ui.is_pressed(:char('t')) { state.switch_trip() }
+}
+
+fn status(state: App, next: Plan) {
+  if state.notice is some(notice) { return ui.label(" {words.notice(notice)}", style: paint.bad) }
+  if next.refusal() is some(reason) {
+    return ui.label(" {words.refusal(reason)}", style: paint.bad)
+  }
+
+  ui.label(" Ready to drive.", style: paint.good)
+}
+
+fn draw_title(edit frame: Frame, journey: Expedition) {
+  paint.line(edit frame, 1, 0, [
+    ("SLED TRAINS SOUTH", paint.strong),
+    ("  Route {journey.route.number}", paint.plain),
+    ("  Day {1 + journey.log.sum(cost => cost.days)}", paint.plain),
+  ])
+}
+
+fn draw_quote(edit frame: Frame, journey: Expedition, next: Plan) {
+  frame.put(0, 0, "─".repeat(frame.columns), paint.faint)
+  paint.line(edit frame, 1, 0, [
+    (" To {route.camp_name(route.camp_at(journey.stage() + 1))}: ", paint.plain),
+    ("{words.cost(next.cost())} ", paint.strong),
+    (if next.handover > 0 { "and {next.handover} food for the station " } else { "" }, paint.food),
+  ])
+}
+
+fn draw_ledger(edit frame: Frame, journey: Expedition) {
+  fuel = journey.ledger()
+  paint.line(edit frame, 1, 0, [
+    ("[Fuel]", paint.fuel),
+    (" {fuel.aboard} aboard, {fuel.in_depots} in depots, ", paint.plain),
+    ("{fuel.delivered} delivered", paint.strong),
+    (", {fuel.burned} burned  ", paint.plain),
+    ("(Food)", paint.food),
+    (" {sleds.aboard(journey.sleds, :food)} aboard", paint.plain),
+  ])
 }
