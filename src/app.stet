@@ -1,5 +1,5 @@
 // The state of the interface, and what the player can do to it. It knows nothing about the screen.
-import ./expedition { Expedition }
+import ./expedition { CantUnload, Expedition }
 import ./route { RouteNumber }
 import ./sleds { Place, SledId }
 import ./tractors { Position, Tractor }
@@ -10,12 +10,17 @@ const depot_row = 3
 pub type Pick = tractor(Tractor) | sled(SledId)
 
 // Why the last key did nothing.
-pub type Notice = pick_a_sled | hitch_it_first
+pub type Notice = pick_a_sled | hitch_it_first | cant_unload(CantUnload)
+
+pub type Dialog = departure
+
+pub type Flow = unload | reload
 
 pub type App {
   pub readonly journey: Expedition,
   pub readonly pick: Pick,
   pub notice: Notice? = none,
+  pub dialog: Dialog? = none,
 }
 
 pub fn App.new(number: RouteNumber) -> App {
@@ -89,6 +94,36 @@ pub fn App.switch_trip(edit self) {
     :hitched(tractor, :second) => @journey.hitch(id, tractor, :first)
     :parked(_) => @notice = :hitch_it_first
   }
+}
+
+// Moves up to `count` drums between the picked sled and the station's tank.
+pub fn App.pump(edit self, flow: Flow, count: Size) {
+  id = @picked_sled() else return
+  for moved in 0..count {
+    {
+      match flow {
+        :unload => @journey.unload_drum(id)
+        :reload => @journey.reload_drum(id)
+      }
+    } catch e {
+      if moved == 0 { @notice = :cant_unload(e) }
+      return
+    }
+  }
+}
+
+// Shows the leg's cost for the player to accept, if the leg can be driven.
+pub fn App.ask_to_drive(edit self) {
+  if @journey.plan() is some(next) and next.refusal() is none { @dialog = :departure }
+}
+
+pub fn App.drive(edit self) {
+  @journey.drive() catch _ {
+    panic("the departure dialog only opens for a plan that's allowed")
+  }
+
+  @pick = :tractor(@journey.order[0])
+  @dialog = none
 }
 
 // If the cursor is on a tractor, this tells the player to pick a sled.

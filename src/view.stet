@@ -7,8 +7,10 @@ import ./chart
 import ./expedition { Expedition }
 import ./paint
 import ./plan { Plan }
+import ./report
 import ./route
 import ./sleds
+import ./tractors { Trip }
 import ./words
 import ./yard
 
@@ -37,7 +39,7 @@ fn game(edit state: App) {
 
   ui.canvas(height: :fixed(1), (edit frame) => draw_title(edit frame, state.journey))
   ui.canvas(height: :fixed(chart.height), (edit frame) => chart.draw(edit frame, state.journey))
-  if state.journey.plan() is some(next) { camp(edit state, next) }
+  if state.journey.plan() is some(next) { camp(edit state, next) } else { ending(state) }
   if ui.is_pressed(:char('q')) { ui.quit() }
 }
 
@@ -46,7 +48,7 @@ fn camp(edit state: App, next: Plan) {
   ui.canvas(height: :fixed(yard.height), (edit frame) => yard.draw(edit frame, state, next))
   status(state, next)
   ui.canvas(height: :fixed(1), (edit frame) => draw_ledger(edit frame, state.journey))
-  ui.label(" ←↑↓→ pick  1 2 3 move  d leave  t 2nd trip  q quit", style: paint.faint)
+  ui.label(" ←↑↓→ pick  1 2 3 move  d leave  t 2nd trip  Enter drive  q quit", style: paint.faint)
 
   if ui.is_pressed(:left) { state.move_cursor(-1, 0) }
   if ui.is_pressed(:right) { state.move_cursor(1, 0) }
@@ -57,6 +59,48 @@ fn camp(edit state: App, next: Plan) {
   if ui.is_pressed(:char('3')) { state.send_to(2) }
   if ui.is_pressed(:char('d')) { state.park() }
   if ui.is_pressed(:char('t')) { state.switch_trip() }
+  if ui.is_pressed(:char('u')) { state.pump(:unload, 1) }
+  if ui.is_pressed(:char('U')) { state.pump(:unload, 10) }
+  if ui.is_pressed(:char('l')) { state.pump(:reload, 1) }
+  if ui.is_pressed(:char('L')) { state.pump(:reload, 10) }
+  if ui.is_pressed(:enter) { state.ask_to_drive() }
+  if state.dialog == :departure { departure(edit state, next) }
+}
+
+// Accepting takes another key than asking, so that a held key can't drive a leg unseen.
+fn departure(edit state: App, next: Plan) {
+  ui.dialog("departure", "Drive to {words.destination(state.journey)}?", width: :fixed(60), () => {
+    for trip in Trip.all {
+      for tractor in next.order {
+        burn = next.burn(tractor, trip)
+        if burn == 0 { continue }
+        who = if trip is :first { "{tractor.title}" } else { "{tractor.title}, 2nd trip" }
+        load = "pulls {next.load(tractor, trip)} of {next.limit(tractor, trip)}"
+        ui.label("{who.pad_end(16)}{load.pad_end(20)}burns {burn}")
+      }
+    }
+
+    ui.separator()
+    ui.label("Cost: {words.cost(next.cost())}", style: paint.strong)
+    if next.handover > 0 {
+      ui.label("The station takes the hut and {words.crates(next.handover)}.")
+    }
+
+    if state.journey.camp() == route.station {
+      ui.label("You deliver {words.drums(state.journey.ledger().delivered)}, for good.")
+    }
+
+    ui.separator()
+    if ui.is_pressed(:char('y'), help: "drive") { state.drive() }
+    if ui.is_pressed(:escape, help: "not yet") or ui.is_pressed(:char('n')) { state.dialog = none }
+    ui.key_help()
+  })
+}
+
+fn ending(state: App) {
+  report.show(state.journey)
+  ui.canvas(height: :fixed(1), (edit frame) => draw_ledger(edit frame, state.journey))
+  ui.label(" q quit", style: paint.faint)
 }
 
 fn status(state: App, next: Plan) {
@@ -65,7 +109,13 @@ fn status(state: App, next: Plan) {
     return ui.label(" {words.refusal(reason)}", style: paint.bad)
   }
 
-  ui.label(" Ready to drive.", style: paint.good)
+  hint = if state.journey.camp() == route.station {
+    "Deliver a sled with d, or a drum with u (U for 10). l and L take fuel back."
+  } else {
+    "Ready to drive."
+  }
+
+  ui.label(" {hint}", style: paint.good)
 }
 
 fn draw_title(edit frame: Frame, journey: Expedition) {
@@ -79,7 +129,7 @@ fn draw_title(edit frame: Frame, journey: Expedition) {
 fn draw_quote(edit frame: Frame, journey: Expedition, next: Plan) {
   frame.put(0, 0, "─".repeat(frame.columns), paint.faint)
   paint.line(edit frame, 1, 0, [
-    (" To {route.camp_name(route.camp_at(journey.stage() + 1))}: ", paint.plain),
+    (" To {words.destination(journey)}: ", paint.plain),
     ("{words.cost(next.cost())} ", paint.strong),
     (if next.handover > 0 { "and {next.handover} food for the station " } else { "" }, paint.food),
   ])

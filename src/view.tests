@@ -1,4 +1,6 @@
 // A Session runs the view with no terminal.
+import ./app { Pick }
+import ./pilot
 
 const up = "\x1b[A"
 const down = "\x1b[B"
@@ -94,4 +96,90 @@ test "a small window takes no moves" {
   var state = App.new(1)
   screen = type_keys(edit state, "3", each((79, 24), (80, 23)))
   expect screen.text().contains("Make the window at least 80 by 24") and state == App.new(1)
+}
+
+// Moves the cursor as the arrow keys do.
+fn go_to(edit state: App, wanted: Pick) {
+  for _ in 0..4 {
+    for _ in 0..=sleds.sled_count {
+      if state.pick == wanted { return }
+      state.move_cursor(1, 0)
+    }
+
+    state.move_cursor(0, 1)
+  }
+
+  panic("the cursor can't reach {wanted}")
+}
+
+fn press_on(edit state: App, pick: Pick, keys: Str) -> Text {
+  go_to(edit state, pick)
+  type_keys(edit state, keys).text()
+}
+
+// Has the pilot hitch up all that's useful, makes its moves with the keys, and drives.
+fn drive_leg(edit state: App) -> Text {
+  var wanted = copy state.journey
+  expect pilot.hitch_up(edit wanted, pilot.useful_sleds(wanted))
+  for at, tractor in wanted.order { _ = press_on(edit state, :tractor(tractor), "{at + 1}") }
+  for id, sled in wanted.sleds {
+    if sled.place == state.journey.sleds[id].place { continue }
+    _ = press_on(edit state, :sled(id), match sled.place {
+      :hitched(tractor, :first) => "{tractors.position_of(wanted.order, tractor) + 1}"
+      :hitched(tractor, :second) => "{tractors.position_of(wanted.order, tractor) + 1}t"
+      :parked(_) => "d"
+    })
+  }
+
+  expect state.journey == wanted
+  type_keys(edit state, "\ry").text()
+}
+
+fn at_station() -> App {
+  var state = App.new(1)
+  for _ in 0..route.leg_count { _ = drive_leg(edit state) }
+  state
+}
+
+fn full_fuel_sled(state: App) -> Pick {
+  :sled(state.journey.sleds.find_where(sled => sled.holds(:fuel) == 80) else panic("none is full"))
+}
+
+// Route 1 starts with the Ox overloaded, and these keys mend that.
+const lighten_the_ox = "{left}t{left}t"
+
+test "Enter shows the cost, and y pays just that" {
+  asked = screen_after("{lighten_the_ox}\r")
+  expect asked.contains("Drive to Camp 1?") and asked.contains("Cost: 51 fuel, 8 food, 4 days")
+  expect asked.contains("Ox, 2nd trip    pulls 180 of 588")
+
+  driven = screen_after("{lighten_the_ox}\ry")
+  expect driven.contains("669 aboard, 0 in depots, 0 delivered, 51 burned  (Food) 82 aboard")
+  expect driven.contains("Day 5") and driven.contains("To Camp 2")
+}
+
+test "nothing drives but y in the dialog, and no move is taken while it's open" {
+  hitched = screen_after(lighten_the_ox)
+  expect screen_after("{lighten_the_ox}y") == hitched
+  expect screen_after("{lighten_the_ox}\r\r\r123dt{each("\x1b", "n")}") == hitched
+}
+
+test "a leg that's refused can't be driven" { expect screen_after("\ry") == screen_after("") }
+
+test "u and l move fuel at the station" {
+  var state = at_station()
+  sled = full_fuel_sled(state)
+  expect press_on(edit state, sled, "l").contains("That sled is full.")
+  expect press_on(edit state, sled, "UUuul").contains(" 21 delivered")
+  expect press_on(edit state, sled, "LLL").contains(" 0 delivered") and state.notice is none
+  expect press_on(edit state, sled, "d").contains(" 80 delivered")
+  expect screen_after("{left}u").contains("only come on and off a sled at the station")
+}
+
+test "a whole game ends with the log and the score" {
+  var state = at_station(), screen = ""
+  _ = press_on(edit state, full_fuel_sled(state), "UUUUUUUU")
+  for _ in 0..route.leg_count { screen = drive_leg(edit state) }
+  expect screen.contains("Score: 80 drums delivered")
+  expect screen.contains("Camp 1 to Coast  {"{state.journey.log[11].fuel}".pad_start(5)}")
 }

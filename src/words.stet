@@ -1,6 +1,12 @@
 // The sentences that the game says.
 import ./app { Notice }
+import ./expedition { Expedition }
 import ./plan { Cost, Refusal }
+import ./route
+
+pub fn drums(count: Int) -> Text { count.with_noun("drum", "drums") }
+
+pub fn crates(count: Int) -> Text { count.with_noun("crate", "crates") }
 
 pub fn cost(price: Cost) -> Text { "{price.fuel} fuel, {price.food} food, {price.days} days" }
 
@@ -11,14 +17,21 @@ pub fn refusal(reason: Refusal) -> Text {
     :overloaded(tractor, :second) => "The {tractor.title} is overloaded on its second trip."
     :hut_left_behind => "The crew lives in the hut, so it has to come along."
     :hut_taken_home => "The hut stays at the station."
-    :short_of_fuel(drums) =>
-      "The hitched sleds are {drums.with_noun("drum", "drums")} of fuel short."
-    :short_of_food(crates) =>
-      "The hitched sleds are {crates.with_noun("crate", "crates")} of food short."
+    :short_of_fuel(missing) => "The hitched sleds are {drums(missing)} of fuel short."
+    :short_of_food(missing) => "The hitched sleds are {crates(missing)} of food short."
   }
 }
 
 pub table notice(reason: Notice) -> Str {
-  :pick_a_sled    => "Pick a sled first, with the arrow keys."
-  :hitch_it_first => "Hitch that sled first, with 1, 2 or 3."
+  :pick_a_sled                  => "Pick a sled first, with the arrow keys."
+  :hitch_it_first               => "Hitch that sled first, with 1, 2 or 3."
+  :cant_unload(:not_at_station) => "Drums only come on and off a sled at the station."
+  :cant_unload(:not_fuel)       => "That isn't a fuel sled."
+  :cant_unload(:sled_empty)     => "That sled is empty."
+  :cant_unload(:sled_full)      => "That sled is full."
+  :cant_unload(:tank_empty)     => "The station's tank is empty."
+}
+
+pub fn destination(journey: Expedition) -> Text {
+  route.camp_name(route.camp_at(journey.stage() + 1))
 }

@@ -1,0 +1,70 @@
+// A fair player for the tests, who only uses the game's own moves.
+import ./expedition { Expedition }
+import ./plan { Plan }
+import ./route
+import ./sleds { Sled, SledId }
+import ./tractors { Order, Tractor, Trip }
+
+// The sets of tractors that the pilot considers sending on a second trip.
+const relay_teams: List<List<Tractor>> = [[], [:fox], [:elk], [:ox], [:elk, :ox], [:fox, :elk, :ox]]
+
+// The sleds in this camp that have something on them, apart from a hut that has been delivered.
+pub fn useful_sleds(journey: Expedition) -> List<SledId> {
+  var useful = List<SledId>()
+  for id, sled in journey.sleds {
+    is_delivered = sled.cargo is :hut and journey.stage() >= route.leg_count
+    if sled.is_at(journey.camp()) and sled.amount > 0 and not is_delivered { useful.push(id) }
+  }
+
+  useful
+}
+
+// Hitches these sleds in the cheapest way that it finds, and parks the rest. Returns false, and
+// changes nothing, if it finds none.
+pub fn hitch_up(edit journey: Expedition, wanted: [SledId]) -> Bool {
+  var bare = journey.plan() else panic("the convoy is home")
+  for edit sled in bare.sleds {
+    if sled.is_hitched() { sled.place = :parked(journey.camp()) }
+  }
+
+  heaviest_first = wanted.sorted_by(id => -journey.sleds[id].amount)
+  var plans = List<Plan>()
+  for order in tractors.all_orders {
+    for team in relay_teams {
+      plans.push(packed(Plan { ..bare, order }, team, heaviest_first))
+    }
+  }
+
+  allowed = plans.filter(each_plan => {
+    wanted.all(id => each_plan.sleds[id].is_hitched()) and each_plan.refusal() is none
+  })
+
+  best = allowed.min_by(each_plan => each_plan.cost().fuel) else return false
+  for position, tractor in best.order { journey.move_tractor(tractor, position) }
+  for id, sled in best.sleds {
+    if sled.place is :hitched(tractor, trip) {
+      journey.hitch(id, tractor, trip)
+    } else if sled.is_at(journey.camp()) {
+      journey.park(id)
+    }
+  }
+
+  true
+}
+
+// Puts each sled where the going is easiest and there's room.
+fn packed(take next: Plan, team: [Tractor], ids: [SledId]) -> Plan {
+  var hauls = next.order.map(tractor => (tractor, Trip.first))
+  for tractor in team { hauls.push((tractor, :second)) }
+  hauls.sort_by(((tractor, trip)) => -next.limit(tractor, trip) * 100 / tractor.pull)
+  for id in ids {
+    weight = sleds.empty_weight + next.sleds[id].amount
+    (tractor, trip) = hauls.first_where(((puller, run)) => {
+      next.load(puller, run) + weight <= next.limit(puller, run)
+    }) else continue
+
+    next.sleds[id].place = :hitched(tractor, trip)
+  }
+
+  next
+}
