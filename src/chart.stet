@@ -1,6 +1,7 @@
 // Draws the route from the side, with the coast on the left and the station on the right.
 import extra/tui { Frame, Style }
 import ./expedition { Expedition }
+import ./outlook
 import ./paint
 import ./route { Camp, Route, Slope, Snow, Stage }
 import ./sleds
@@ -41,7 +42,11 @@ fn height_of(ground: Route, camp: Camp) -> Int {
 pub fn draw(edit frame: Frame, journey: Expedition) {
   (ground, stage) = (journey.route, journey.stage())
   frame.put(0, sea_level_row, "~~~~", Style { color: :blue })
-  for from in route.coast..route.station { draw_leg(edit frame, ground, from, stage) }
+  burns_home = outlook.way_home(journey).burns
+  for from in route.coast..route.station {
+    draw_leg(edit frame, ground, from, stage, burns_home.get(from))
+  }
+
   for column in column_of(route.station)..frame.columns {
     draw_ice(edit frame, column, height_of(ground, route.station), paint.ice)
   }
@@ -58,7 +63,7 @@ pub fn draw(edit frame: Frame, journey: Expedition) {
   draw_on_ice(edit frame, ground, here, convoy, Style { color: :red, bold: true })
 }
 
-fn draw_leg(edit frame: Frame, ground: Route, from: Camp, stage: Stage) {
+fn draw_leg(edit frame: Frame, ground: Route, from: Camp, stage: Stage, burn_home: Int?) {
   leg = ground.legs[from]
   for step in 0..columns_per_leg {
     eighths = height_of(ground, from) + (rise(leg.slope) * step).ceil_div(columns_per_leg)
@@ -69,10 +74,12 @@ fn draw_leg(edit frame: Frame, ground: Route, from: Camp, stage: Stage) {
   style = if is_next { paint.strong } else { paint.faint }
   middle = column_of(from) + columns_per_leg / 2
   paint.centered(edit frame, middle, ground_row, "{leg.km} km {leg.slope.name}", style)
-  paint.centered(edit frame, middle, snow_row, leg.snow.name, Style {
-    ..style,
-    color: snow_style(leg.snow).color,
-  })
+  snow = leg.snow.name
+  way_back = if burn_home is some(drums) { " ←{drums}" } else { "" }
+  paint.line(edit frame, middle - (snow.size + way_back.char_count()) / 2, snow_row, [
+    (snow, Style { ..style, color: snow_style(leg.snow).color }),
+    (way_back, paint.faint),
+  ])
 }
 
 // The station has no depot, since what's left there is delivered.

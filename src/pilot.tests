@@ -1,5 +1,6 @@
 // A fair player for the tests, who only uses the game's own moves.
 import ./expedition { Expedition }
+import ./outlook
 import ./plan { Plan }
 import ./route
 import ./sleds { Sled, SledId }
@@ -67,4 +68,47 @@ fn packed(take next: Plan, team: [Tractor], ids: [SledId]) -> Plan {
   }
 
   next
+}
+
+// Drives one leg. Returns false if the pilot can't find a way to.
+//
+// On the way south it leaves a sled as a depot if all of its load will be used on the way home. At
+// the station it delivers all that the outlook calls spare.
+pub fn play_leg(edit journey: Expedition, lays_depots: Bool) -> Bool {
+  var wanted = useful_sleds(journey)
+  if lays_depots and journey.stage() < route.leg_count {
+    for id in copy wanted {
+      if is_worth_leaving(journey, id) {
+        journey.park(id)
+        wanted.retain(other => other != id)
+      }
+    }
+  }
+
+  if journey.stage() == route.leg_count { deliver(edit journey) }
+  if journey.stage() >= route.leg_count { wanted = useful_sleds(journey) }
+  if not hitch_up(edit journey, wanted) { return false }
+  journey.drive()
+  true
+}
+
+fn is_worth_leaving(journey: Expedition, id: SledId) -> Bool {
+  var left = copy journey
+  left.park(id)
+  sled = journey.sleds[id]
+  (before, after) = (outlook.way_home(journey), outlook.way_home(left))
+  match sled.cargo {
+    :hut => false
+    :fuel => before.fuel - after.fuel >= sled.amount
+    :food => before.food - after.food >= sled.amount
+  }
+}
+
+fn deliver(edit journey: Expedition) {
+  needed = outlook.way_home(journey).fuel
+  for id in useful_sleds(journey).sorted_by(each_id => journey.sleds[each_id].amount) {
+    while journey.sleds[id].holds(:fuel) > 0 and journey.ledger().aboard > needed {
+      journey.unload_drum(id)
+    }
+  }
 }

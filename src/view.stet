@@ -5,6 +5,7 @@ import extra/tui { Frame }
 import ./app { App }
 import ./chart
 import ./expedition { Expedition }
+import ./outlook
 import ./paint
 import ./plan { Plan }
 import ./report
@@ -48,6 +49,7 @@ fn camp(edit state: App, next: Plan) {
   ui.canvas(height: :fixed(yard.height), (edit frame) => yard.draw(edit frame, state, next))
   status(state, next)
   ui.canvas(height: :fixed(1), (edit frame) => draw_ledger(edit frame, state.journey))
+  way_home(state.journey, next, " ← ")
   ui.label(" ←↑↓→ pick  1 2 3 move  d leave  t 2nd trip  Enter drive  q quit", style: paint.faint)
 
   if ui.is_pressed(:left) { state.move_cursor(-1, 0) }
@@ -69,7 +71,7 @@ fn camp(edit state: App, next: Plan) {
 
 // Accepting takes another key than asking, so that a held key can't drive a leg unseen.
 fn departure(edit state: App, next: Plan) {
-  ui.dialog("departure", "Drive to {words.destination(state.journey)}?", width: :fixed(60), () => {
+  ui.dialog("departure", "Drive to {words.destination(state.journey)}?", width: :fixed(68), () => {
     for trip in Trip.all {
       for tractor in next.order {
         burn = next.burn(tractor, trip)
@@ -90,6 +92,7 @@ fn departure(edit state: App, next: Plan) {
       ui.label("You deliver {words.drums(state.journey.ledger().delivered)}, for good.")
     }
 
+    way_home(state.journey, next, "")
     ui.separator()
     if ui.is_pressed(:char('y'), help: "drive") { state.drive() }
     if ui.is_pressed(:escape, help: "not yet") or ui.is_pressed(:char('n')) { state.dialog = none }
@@ -116,6 +119,12 @@ fn status(state: App, next: Plan) {
   }
 
   ui.label(" {hint}", style: paint.good)
+}
+
+fn way_home(journey: Expedition, next: Plan, prefix: Str) {
+  spare = outlook.spare(journey, next)
+  style = if spare.is_short() { paint.bad } else { paint.plain }
+  ui.label("{prefix}{words.way_home(outlook.way_home(journey), spare)}", style: style)
 }
 
 fn draw_title(edit frame: Frame, journey: Expedition) {

@@ -142,7 +142,10 @@ fn at_station() -> App {
 }
 
 fn full_fuel_sled(state: App) -> Pick {
-  :sled(state.journey.sleds.find_where(sled => sled.holds(:fuel) == 80) else panic("none is full"))
+  :sled(
+    state.journey.sleds.find_where(sled => sled.is_hitched() and sled.holds(:fuel) == 80)
+      else panic("none is full")
+  )
 }
 
 // Route 1 starts with the Ox overloaded, and these keys mend that.
@@ -182,4 +185,12 @@ test "a whole game ends with the log and the score" {
   for _ in 0..route.leg_count { screen = drive_leg(edit state) }
   expect screen.contains("Score: 80 drums delivered")
   expect screen.contains("Camp 1 to Coast  {"{state.journey.log[11].fuel}".pad_start(5)}")
+}
+
+test "the player is warned before delivering the fuel for the way home" {
+  var state = at_station()
+  expect type_keys(edit state, "").text().contains("fuel to spare")
+  while state.journey.ledger().aboard > 100 { _ = press_on(edit state, full_fuel_sled(state), "d") }
+  asked = type_keys(edit state, "\r").text()
+  expect asked.contains("for good.") and asked.count("fuel short") == 2
 }

@@ -1,6 +1,7 @@
 // The sentences that the game says.
 import ./app { Notice }
 import ./expedition { Expedition }
+import ./outlook { Spare, WayHome }
 import ./plan { Cost, Refusal }
 import ./route
 
@@ -9,6 +10,18 @@ pub fn drums(count: Int) -> Text { count.with_noun("drum", "drums") }
 pub fn crates(count: Int) -> Text { count.with_noun("crate", "crates") }
 
 pub fn cost(price: Cost) -> Text { "{price.fuel} fuel, {price.food} food, {price.days} days" }
+
+pub fn way_home(way: WayHome, spare: Spare) -> Text {
+  if spare.fuel is some(fuel) {
+    return "Way home: about {margin(fuel, "fuel")}, and {margin(spare.food, "food")}."
+  }
+
+  "Way home: about {way.fuel} fuel from the station. {margin(spare.food, "food")}."
+}
+
+fn margin(spare: Int, what: Str) -> Text {
+  if spare < 0 { "{-spare} {what} short" } else { "{spare} {what} to spare" }
+}
 
 pub fn refusal(reason: Refusal) -> Text {
   match reason {

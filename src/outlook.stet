@@ -1,0 +1,76 @@
+// Looks ahead to the way home, so that the player can tell how much to leave in depots and how much
+// to deliver. These are cautious estimates for a well-ordered convoy, unlike the exact cost of the
+// next leg.
+import ./expedition { Expedition }
+import ./plan { Plan }
+import ./route { Leg }
+import ./sleds { Cargo }
+import ./tractors { Tractor }
+
+const food_per_leg = plan.days_per_trip * plan.crates_per_day
+
+// `fuel` and `food` are what has to be aboard on setting out for home, from the station or from a
+// later camp, given the depots. `burns[camp]` is the fuel for the leg that comes back to that camp.
+pub data WayHome { fuel: Int = 0, food: Int = 0, burns: List<Int> = [] }
+
+// Works back from the coast, since fuel for a later leg is weight on an earlier one.
+pub fn way_home(journey: Expedition) -> WayHome {
+  start = route.camp_at(max(journey.stage(), route.leg_count))
+  var way = WayHome {}
+  for camp in route.coast..start {
+    fuel_on_arrival = max(way.fuel - sleds.parked_at(journey.sleds, camp, :fuel), 0)
+    way.food = max(way.food - sleds.parked_at(journey.sleds, camp, :food), 0) + food_per_leg
+    leg = journey.route.legs[camp].reversed()
+    var burn = 0
+    loop {
+      // The leg's own fuel is part of its load.
+      needed = least_burn(leg, weight_of(fuel_on_arrival + burn, way.food))
+      if needed <= burn { break }
+      burn = needed
+    }
+
+    way.fuel = fuel_on_arrival + burn
+    way.burns.push(burn)
+  }
+
+  way
+}
+
+// This allows for a full sled of food too many, since a crew seldom carries just what it needs.
+fn weight_of(fuel: Int, food: Int) -> Size {
+  sleds_needed = fuel.ceil_div(Cargo.fuel.capacity) + food.ceil_div(Cargo.food.capacity) + 1
+  fuel + food + Cargo.food.capacity + sleds_needed * sleds.empty_weight
+}
+
+// The burn of the best order, with the whole load behind the last tractor.
+fn least_burn(leg: Leg, load: Size) -> Int {
+  burns = tractors.all_orders.map(order => Tractor.all.sum(tractor => {
+    tractors.burn(leg, order, tractor, :first, if tractor == order[2] { load } else { 0 })
+  }))
+
+  burns.min() else panic("there are six orders")
+}
+
+// What's aboard beyond what's needed, which is negative if there's too little. On the way south the
+// fuel is none, since what the legs ahead will burn depends on how they're hitched.
+pub data Spare { fuel: Int?, food: Int }
+
+pub fn Spare.is_short(self) -> Bool { @food < 0 or (@fuel is some(drums) and drums < 0) }
+
+// Takes the next leg as it's hitched, and supposes that no later one needs a second trip.
+pub fn spare(journey: Expedition, next: Plan) -> Spare {
+  way = way_home(journey)
+  second_trip_food = next.cost().food - food_per_leg
+  food = sleds.aboard(journey.sleds, :food) - way.food - second_trip_food
+  match next.leg.heading {
+    :south => {
+      legs_left = route.leg_count - journey.stage()
+      Spare { fuel: none, food: food - legs_left * food_per_leg - expedition.station_food }
+    }
+    :home => {
+      usual_burn = way.burns.last() else panic("there's a leg to drive")
+      fuel = sleds.aboard(journey.sleds, :fuel) - way.fuel - (next.cost().fuel - usual_burn)
+      Spare { fuel, food }
+    }
+  }
+}
