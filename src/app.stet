@@ -2,6 +2,7 @@
 import ./expedition { CantUnload, Expedition }
 import ./route { RouteNumber }
 import ./sleds { Place, SledId }
+import ./stranding
 import ./tractors { Position, Tractor }
 
 const depot_row = 3
@@ -19,6 +20,7 @@ pub type Flow = unload | reload
 pub type App {
   pub readonly journey: Expedition,
   pub readonly pick: Pick,
+  pub readonly is_stranded: Bool = false,
   pub notice: Notice? = none,
   pub dialog: Dialog? = none,
 }
@@ -124,6 +126,7 @@ pub fn App.drive(edit self) {
 
   @pick = :tractor(@journey.order[0])
   @dialog = none
+  @is_stranded = stranding.is_stranded(@journey)
 }
 
 // If the cursor is on a tractor, this tells the player to pick a sled.

@@ -1,19 +1,32 @@
-// The page that ends a game: what each leg cost, and the score.
+// The page that ends a game: what each leg cost, and the score or where the crew was stranded.
 import extra/term_ui as ui
 import ./expedition { Expedition }
 import ./paint
 import ./route
+import ./sleds
 import ./words
 
 pub fn show(journey: Expedition) {
   ui.separator()
   ui.row(height: :fill, padding: (1, 0), () => {
     ui.column(width: :fixed(38), () => leg_costs(journey))
-    ui.column(width: :fill, gap: 1, padding: (0, 1), () => {
-      ui.label("The crew is home.", style: paint.good)
-      ui.label("Score: {words.drums(journey.ledger().delivered)} delivered", style: paint.strong)
-    })
+    ui.column(width: :fill, gap: 1, padding: (0, 1), () => outcome(journey))
   })
+}
+
+fn outcome(journey: Expedition) {
+  if journey.is_home() {
+    score = journey.ledger().delivered
+    ui.label("The crew is home.", style: paint.good)
+    ui.label("Score: {words.drums(score)} delivered", style: paint.strong)
+    ui.text(words.verdict(score))
+  } else {
+    ui.label("Stranded at {route.camp_name(journey.camp())}.", style: paint.bad)
+    fuel = words.drums(sleds.in_reach(journey.sleds, journey.camp(), :fuel))
+    food = words.crates(sleds.in_reach(journey.sleds, journey.camp(), :food))
+    ui.text("With {fuel} of fuel and {food} of food, there's no way to make the next leg.")
+    ui.text("A plane fetches the crew, and there's no score.")
+  }
 }
 
 fn leg_costs(journey: Expedition) {

@@ -51,6 +51,10 @@ pub fn parked_at(sleds: [Sled], camp: Camp, cargo: Cargo) -> Size {
   sleds.sum(sled => if sled.place == :parked(camp) { sled.holds(cargo) } else { 0 })
 }
 
+pub fn in_reach(sleds: [Sled], camp: Camp, cargo: Cargo) -> Size {
+  aboard(sleds, cargo) + parked_at(sleds, camp, cargo)
+}
+
 pub spec fn total(sleds: [Sled], cargo: Cargo) -> Int { sleds.sum(sled => sled.holds(cargo)) }
 
 // Takes `wanted` from the hitched sleds. The emptiest goes first, so that sleds run dry one at a

@@ -40,7 +40,12 @@ fn game(edit state: App) {
 
   ui.canvas(height: :fixed(1), (edit frame) => draw_title(edit frame, state.journey))
   ui.canvas(height: :fixed(chart.height), (edit frame) => chart.draw(edit frame, state.journey))
-  if state.journey.plan() is some(next) { camp(edit state, next) } else { ending(state) }
+  if not state.is_stranded and state.journey.plan() is some(next) {
+    camp(edit state, next)
+  } else {
+    ending(state)
+  }
+
   if ui.is_pressed(:char('q')) { ui.quit() }
 }
 

@@ -194,3 +194,17 @@ test "the player is warned before delivering the fuel for the way home" {
   asked = type_keys(edit state, "\r").text()
   expect asked.contains("for good.") and asked.count("fuel short") == 2
 }
+
+test "a crew that delivers too much is stranded, and has no score" {
+  var state = at_station(), screen = ""
+  while state.journey.ledger().aboard > 100 {
+    _ = press_on(edit state, full_fuel_sled(state), "U".repeat(8))
+  }
+
+  while not state.is_stranded { screen = drive_leg(edit state) }
+  expect screen.contains("Stranded at Camp") and not screen.contains("Score")
+
+  before = copy state
+  _ = type_keys(edit state, "3{right}d\ry")
+  expect state == before
+}

@@ -48,3 +48,13 @@ pub table notice(reason: Notice) -> Str {
 pub fn destination(journey: Expedition) -> Text {
   route.camp_name(route.camp_at(journey.stage() + 1))
 }
+
+// A sound game with a few depots delivers about 200.
+pub table verdict(score: Int) -> Str {
+  0         => "A long drive to deliver a hut."
+  1..=99    => "The station will winter in the dark."
+  100..=159 => "The station will get by, in its coats."
+  160..=199 => "The station will be warm until spring."
+  200..=229 => "Heat, light and hot showers. A fine traverse."
+  else      => "They'll name a glacier after you."
+}
