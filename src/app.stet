@@ -13,7 +13,7 @@ pub type Pick = tractor(Tractor) | sled(SledId)
 // Why the last key did nothing.
 pub type Notice = pick_a_sled | hitch_it_first | cant_unload(CantUnload)
 
-pub type Dialog = departure
+pub type Dialog = departure | help | new_game | quit
 
 pub type Flow = unload | reload
 
@@ -28,6 +28,15 @@ pub type App {
 pub fn App.new(number: RouteNumber) -> App {
   journey = Expedition.new(number)
   App { pick: :tractor(journey.order[0]), journey }
+}
+
+pub fn App.is_over(self) -> Bool { @is_stranded or @journey.is_home() }
+
+pub fn App.restart(edit self) { self = App.new(@journey.route.number) }
+
+// The first route follows the last.
+pub fn App.start_next_route(edit self) {
+  self = App.new(@journey.route.number % route.route_count + 1)
 }
 
 pub fn App.sleds_in(self, place: Place) -> List<SledId> {

@@ -36,6 +36,7 @@ fn run_on_screen(edit app: App) -> ui.Ending {
 fn main() -> u8 {
   options = cli.read<Options>("sled-trains") catch e { return cli.report(e) }
   var app = App.new(options.route)
+  app.dialog = :help
   ending = run_on_screen(edit app) catch e {
     return io.report(1, "sled-trains: can't use the terminal: {e}")
   }

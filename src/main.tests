@@ -21,6 +21,7 @@ fn last_screen() -> Text {
 test "q quits, and the terminal is put back" {
   // If the q were lost, the program would rightly keep running.
   run_as_written()
+  Stdin.after(1s, "\r")
   Stdin.after(2s, "q")
   expect main() == 0 and Terminal.mode is :normal
   expect last_screen().contains("Route 1")
@@ -47,7 +48,8 @@ test "it says so if there's no terminal" {
 test "--route chooses the route" {
   run_as_written()
   Env.arguments = ["--route", "999"]
-  Stdin.after(1s, "q")
+  Stdin.after(1s, "\r")
+  Stdin.after(2s, "q")
   expect main() == 0 and last_screen().contains("Route 999")
 }
 

@@ -5,6 +5,7 @@ import extra/tui { Frame }
 import ./app { App }
 import ./chart
 import ./expedition { Expedition }
+import ./help
 import ./outlook
 import ./paint
 import ./plan { Plan }
@@ -32,6 +33,16 @@ pub fn show(edit state: App) {
 }
 
 fn game(edit state: App) {
+  if state.dialog == :help {
+    help.show()
+    if ui.is_pressed(:enter) or ui.is_pressed(:escape) or ui.is_pressed(:char('?')) {
+      state.dialog = none
+    }
+
+    if ui.is_pressed(:char('q')) { ask_to_quit(edit state) }
+    return
+  }
+
   // A notice lasts until the next key.
   ui.intercept_keys(_ => {
     state.notice = none
@@ -40,13 +51,41 @@ fn game(edit state: App) {
 
   ui.canvas(height: :fixed(1), (edit frame) => draw_title(edit frame, state.journey))
   ui.canvas(height: :fixed(chart.height), (edit frame) => chart.draw(edit frame, state.journey))
-  if not state.is_stranded and state.journey.plan() is some(next) {
-    camp(edit state, next)
+  if state.is_over() {
+    ending(edit state)
   } else {
-    ending(state)
+    camp(edit state, state.journey.plan() else panic("the convoy isn't home"))
   }
 
-  if ui.is_pressed(:char('q')) { ui.quit() }
+  if ui.is_pressed(:char('?')) { state.dialog = :help }
+  if ui.is_pressed(:char('q')) { ask_to_quit(edit state) }
+  if state.dialog == :new_game { new_game_dialog(edit state) }
+  if state.dialog == :quit { quit_dialog(edit state) }
+}
+
+// Nothing is saved, so a journey that's under way isn't given up on one key.
+fn ask_to_quit(edit state: App) {
+  if state.journey.stage() == 0 or state.is_over() { ui.quit() } else { state.dialog = :quit }
+}
+
+fn quit_dialog(edit state: App) {
+  ui.dialog("quit", "Give up this journey?", () => {
+    if ui.is_pressed(:char('y'), help: "quit") { ui.quit() }
+    if ui.is_pressed(:escape, help: "keep playing") or ui.is_pressed(:char('n')) {
+      state.dialog = none
+    }
+
+    ui.key_help()
+  })
+}
+
+fn new_game_dialog(edit state: App) {
+  ui.dialog("new game", "Start again from the coast?", width: :fixed(56), () => {
+    if ui.is_pressed(:char('r'), help: "this route") { state.restart() }
+    if ui.is_pressed(:char('x'), help: "the next route") { state.start_next_route() }
+    if ui.is_pressed(:escape, help: "keep playing") { state.dialog = none }
+    ui.key_help()
+  })
 }
 
 fn camp(edit state: App, next: Plan) {
@@ -55,7 +94,10 @@ fn camp(edit state: App, next: Plan) {
   status(state, next)
   ui.canvas(height: :fixed(1), (edit frame) => draw_ledger(edit frame, state.journey))
   way_home(state.journey, next, " ← ")
-  ui.label(" ←↑↓→ pick  1 2 3 move  d leave  t 2nd trip  Enter drive  q quit", style: paint.faint)
+  ui.label(
+    " ←↑↓→ pick  1 2 3 move  d leave  t 2nd trip  Enter drive  n new  ? help  q quit",
+    style: paint.faint,
+  )
 
   if ui.is_pressed(:left) { state.move_cursor(-1, 0) }
   if ui.is_pressed(:right) { state.move_cursor(1, 0) }
@@ -71,6 +113,7 @@ fn camp(edit state: App, next: Plan) {
   if ui.is_pressed(:char('l')) { state.pump(:reload, 1) }
   if ui.is_pressed(:char('L')) { state.pump(:reload, 10) }
   if ui.is_pressed(:enter) { state.ask_to_drive() }
+  if ui.is_pressed(:char('n')) { state.dialog = :new_game }
   if state.dialog == :departure { departure(edit state, next) }
 }
 
@@ -105,10 +148,12 @@ fn departure(edit state: App, next: Plan) {
   })
 }
 
-fn ending(state: App) {
+fn ending(edit state: App) {
   report.show(state.journey)
   ui.canvas(height: :fixed(1), (edit frame) => draw_ledger(edit frame, state.journey))
-  ui.label(" q quit", style: paint.faint)
+  ui.label(" r this route again  x the next route  ? help  q quit", style: paint.faint)
+  if ui.is_pressed(:char('r')) { state.restart() }
+  if ui.is_pressed(:char('x')) { state.start_next_route() }
 }
 
 fn status(state: App, next: Plan) {

@@ -185,6 +185,7 @@ test "a whole game ends with the log and the score" {
   for _ in 0..route.leg_count { screen = drive_leg(edit state) }
   expect screen.contains("Score: 80 drums delivered")
   expect screen.contains("Camp 1 to Coast  {"{state.journey.log[11].fuel}".pad_start(5)}")
+  expect type_keys(edit state, "r").text() == screen_after("")
 }
 
 test "the player is warned before delivering the fuel for the way home" {
@@ -207,4 +208,55 @@ test "a crew that delivers too much is stranded, and has no score" {
   before = copy state
   _ = type_keys(edit state, "3{right}d\ry")
   expect state == before
+}
+
+test "the help fits on the screen, and takes no moves" {
+  page = screen_after("?")
+  expect page.contains("Press Enter to play.") and not page.contains("…")
+  expect screen_after("?3{right}d{each("\r", "\x1b", "?")}") == screen_after("")
+}
+
+test "n starts this route again, or the next one" {
+  driven = "{lighten_the_ox}\ry"
+  expect screen_after("{driven}nr") == screen_after("")
+  expect screen_after("{driven}nx").contains("Route 2  Day 1")
+  expect screen_after("{driven}n\x1b") == screen_after(driven)
+
+  var last = App.new(999)
+  expect type_keys(edit last, "nx").text().contains("Route 1  Day 1")
+}
+
+fn quits_after(keys: Str) -> Bool {
+  var state = App.new(1), session = ui.Session.new((80, 24))
+  session.send_keys(keys)
+  _ = render(edit session, edit state)
+  session.has_quit()
+}
+
+test "q asks first once the journey is under way" {
+  driven = "{lighten_the_ox}\ry"
+  expect quits_after("q") and quits_after("{driven}qy")
+  expect not quits_after("{driven}q") and not quits_after("{driven}qny")
+}
+
+test "whatever is pressed, only y in the dialog burns fuel, and it burns what was shown" (
+  stage: route.Stage,
+  choices: List<u8>,
+) {
+  set_time_limit(120s)
+  var state = App.new(1), session = ui.Session.new((80, 24))
+  for _ in 0..stage { _ = drive_leg(edit state) }
+  var screen = render(edit session, edit state).text()
+  for choice in choices.first_items(40) {
+    before = copy state.journey
+    events = session.active_events()
+    session.send_event(events[choice % events.size])
+    shown = replace(edit screen, render(edit session, edit state).text())
+    if state.journey.stage() > before.stage() {
+      burned = before.ledger().aboard - state.journey.ledger().aboard
+      expect shown.contains("Cost: {burned} fuel")
+    } else if state.journey.stage() > 0 {
+      expect state.journey.log == before.log
+    }
+  }
 }

@@ -28,8 +28,16 @@ fn main() {
   :started(child) = exec.start(program, options) else panic("it didn't start")
   terminal = Exec.stream(child, :input) else panic("it has no terminal")
   var screen = tui.Pane.new(80, 24, 0)
-  wait_for(terminal, edit screen, "Route 1")
-  terminal.add("q".bytes)
+  wait_for(terminal, edit screen, "Press Enter to play.")
+  terminal.add("\r".bytes)
+  wait_for(terminal, edit screen, "The Ox is overloaded.")
+
+  // Put two of the Ox's sleds on a second trip, and drive the first leg.
+  terminal.add("\x1b[Dt\x1b[Dt\r".bytes)
+  wait_for(terminal, edit screen, "Cost: 51 fuel")
+  terminal.add("y".bytes)
+  wait_for(terminal, edit screen, "51 burned")
+  terminal.add("qy".bytes)
 
   // Read to the end, since it can't end while the terminal's buffer is full.
   while tasks.limit_waits(10s, () => terminal.next()) is not none {}

@@ -1,0 +1,56 @@
+// The page of rules and keys. It opens the game, and ? brings it back.
+import extra/term_ui as ui
+import ./expedition
+import ./paint
+import ./plan
+import ./sleds { Cargo }
+import ./tractors { Tractor }
+
+const keys = [
+  ("←↑↓→", "pick a sled or a tractor"),
+  ("1 2 3", "hitch the sled there, or move the tractor there"),
+  ("d", "leave the sled as a depot, or deliver it at the station"),
+  ("t", "haul the sled on a second trip, or on the first again"),
+  ("u U l L", "at the station, unload or load 1 or 10 drums"),
+  ("Enter", "see the leg's cost, and then y to drive it"),
+]
+
+pub fn show() {
+  ui.panel("Sled Trains South", height: :fill, () => ui.column(gap: 1, padding: (1, 0), () => {
+    ui.text(
+      "Haul the hut /⌂⌂\\, {expedition.station_food} crates of food (30) and all the fuel [80] you can to the "
+        + "station, and get the crew home. Your score is the fuel that you deliver."
+    )
+    ui.text(
+      "The leader (1) struggles through soft snow and packs it for the rest. Slopes lower every "
+        + "limit, and a second trip costs fuel and doubles the {plan.days_per_trip * plan.crates_per_day} food that a leg takes. Weight "
+        + "burns fuel, so drop empty sleds, and leave depots for the way home. ← marks about what "
+        + "each leg home will burn."
+    )
+    ui.column(() => {
+      entry(
+        "Loads",
+        "a sled weighs {sleds.empty_weight}, a drum or a crate 1, and the hut {Cargo.hut.capacity}",
+      )
+      for tractor in Tractor.all {
+        entry(tractor.title, "pulls {tractor.pull} on hard ice; {character(tractor)}")
+      }
+    })
+
+    ui.column(() => for (key, action) in keys { entry(key, action) })
+    ui.label("Press Enter to play.", style: paint.good)
+  }))
+}
+
+table character(tractor: Tractor) -> Str {
+  :ox  => "sinks deepest, but packs the best trail"
+  :elk => "fair at breaking trail and at packing it"
+  :fox => "rides high on soft snow, but packs little"
+}
+
+fn entry(name: Str, meaning: Str) {
+  ui.row(() => {
+    ui.label(name, style: paint.strong, width: :fixed(9))
+    ui.label(meaning)
+  })
+}
