@@ -1,5 +1,4 @@
 // The ground between the coast and the station. All of it is known before the game starts.
-import arrays
 import random
 
 pub const leg_count = 6
@@ -61,11 +60,10 @@ pub fn Route.new(number: RouteNumber) -> Route {
   rng.shuffle(edit snows)
   rng.shuffle(edit slopes[1..])
 
-  legs = arrays.map([0, 1, 2, 3, 4, 5], at => Leg {
-    km: distances[at],
-    snow: snows[at],
-    slope: slopes[at],
-  })
+  var legs = [Leg { km: distances[0], snow: snows[0], slope: slopes[0] }; leg_count]
+  for at in 1..leg_count {
+    legs[at] = Leg { km: distances[at], snow: snows[at], slope: slopes[at] }
+  }
 
   Route { number, legs }
 }
