@@ -22,6 +22,10 @@ pub type Expedition {
   claim sleds.total(@sleds, :fuel) + @unloaded + @log.sum(cost => cost.fuel) == starting_fuel
   // Nothing changes what a leg has cost.
   claim every pub method except [drive] { @log == old @log }
+  // The ground never changes, and fuel only goes into or out of the tank at the station.
+  claim every pub method {
+    @route == old @route and ((old self).camp() == route.station or @unloaded == old @unloaded)
+  }
   // Nothing touches a depot at another camp.
   claim every pub method {
     every id, was in old @sleds { was.is_at((old self).camp()) or @sleds[id] == was }
@@ -78,6 +82,11 @@ pub fn Expedition.ledger(self) -> Ledger {
 
 // The next leg as it's hitched now, or none once the convoy is home.
 pub fn Expedition.plan(self) -> Plan? {
+  claim (result is none) == @is_home()
+  claim if result is some(next) {
+    @route.leg_at(@stage()) == next.leg and next.order == @order and next.sleds == @sleds
+  }
+
   leg = try @route.leg_at(@stage())
   handover = if @stage() + 1 == route.leg_count { station_food } else { 0 }
   Plan { leg, order: @order, sleds: @sleds, handover }
@@ -102,6 +111,8 @@ pub fn Expedition.move_tractor(edit self, tractor: Tractor, position: Position) 
 // Moves one drum from a sled into the station's tank.
 pub fn Expedition.unload_drum(edit self, id: SledId) {
   require @sleds[id].is_at(@camp())
+  claim succeeds == ((old self).camp() == route.station and (old @sleds)[id].holds(:fuel) > 0)
+  claim @unloaded == old @unloaded + if succeeds { 1 } else { 0 }
 
   if @camp() != route.station { fail CantUnload.not_at_station }
   if @sleds[id].cargo is not :fuel { fail CantUnload.not_fuel }

@@ -25,6 +25,10 @@ fn outcome(journey: Expedition) {
     fuel = words.drums(sleds.in_reach(journey.sleds, journey.camp(), :fuel))
     food = words.crates(sleds.in_reach(journey.sleds, journey.camp(), :food))
     ui.text("With {fuel} of fuel and {food} of food, there's no way to make the next leg.")
+    if journey.plan() is some(next) and next.handover > 0 {
+      ui.text("It has to end with {words.crates(next.handover)} left for the station.")
+    }
+
     ui.text("A plane fetches the crew, and there's no score.")
   }
 }

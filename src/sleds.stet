@@ -36,6 +36,10 @@ pub fn Sled.holds(self, cargo: Cargo) -> Amount {
 
 // The weight that a tractor pulls on a trip.
 pub fn load(sleds: [Sled], tractor: Tractor, trip: Trip) -> Size {
+  // Every sled behind it counts, with all that's on it.
+  claim result
+    == sleds.filter(sled => sled.place == :hitched(tractor, trip)).sum(sled => 10 + sled.amount)
+
   sleds.sum(sled => if sled.place == :hitched(tractor, trip) {
     empty_weight + sled.amount
   } else {

@@ -117,10 +117,10 @@ fn press_on(edit state: App, pick: Pick, keys: Str) -> Text {
   type_keys(edit state, keys).text()
 }
 
-// Has the pilot hitch up all that's useful, makes its moves with the keys, and drives.
-fn drive_leg(edit state: App) -> Text {
+// Has the pilot hitch up all else that's useful, makes its moves with the keys, and drives.
+fn drive_leg(edit state: App, leaving: [sleds.SledId] = []) -> Text {
   var wanted = copy state.journey
-  expect pilot.hitch_up(edit wanted, pilot.useful_sleds(wanted))
+  expect pilot.hitch_up(edit wanted, pilot.useful_sleds(wanted).filter(id => not leaving.has(id)))
   for at, tractor in wanted.order { _ = press_on(edit state, :tractor(tractor), "{at + 1}") }
   for id, sled in wanted.sleds {
     if sled.place == state.journey.sleds[id].place { continue }
@@ -259,4 +259,11 @@ test "whatever is pressed, only y in the dialog burns fuel, and it burns what wa
       expect state.journey.log == before.log
     }
   }
+}
+
+test "a crew that can't feed the station is told so" {
+  var state = App.new(1), screen = ""
+  _ = drive_leg(edit state, leaving: [11, 12])
+  while not state.is_stranded { screen = drive_leg(edit state) }
+  expect screen.contains("Stranded at Camp 5.") and screen.contains("24 crates left for")
 }
