@@ -14,3 +14,19 @@
 4. What I leave in a depot stays there, untouched, until I come back for it.
 5. Following a packed trail is never harder than breaking it.
 6. Every route can be won, and I'm never told that I'm stranded while I could still drive on.
+
+## Other rules
+- The convoy can't turn back before the station, and no tractor can be left behind.
+- A leg's fuel and food come from hitched sleds only, the emptiest first. Loads are weighed at the
+  start of the leg, and each tractor's burn is rounded up to whole drums.
+- A leg takes 2 days, or 4 if any tractor makes a second trip. The crew eats 2 crates a day.
+- A second trip runs on the trail that all three tractors have packed, and pays for the empty drive
+  back too. There's no third trip. On arrival, each tractor's sleds form one train again.
+- The trail has drifted over by the way home, so the snow is as it was. Slopes help on the way down.
+- Fuel can't be moved from sled to sled, except through the station's tank. Delivered fuel can be
+  taken back until the convoy leaves the station.
+- Fuel that's brought home or left in a depot scores nothing.
+- Every route has the same distances, snows and slopes in another order, and its first leg is flat.
+- The estimate of the way home is cautious by about a drum a leg. It supposes the best order, no
+  second trips, and that empty sleds are dropped.
+- A leg that has been driven can't be undone. In a window under 80 by 24, the game takes no moves.
