@@ -12,7 +12,7 @@ import ./view
 
 // Haul fuel across the ice to an inland station, and get the crew home.
 data Options {
-  route: RouteNumber = 1,  // the route to drive, from 1 to 999
+  route: RouteNumber = 1,  // the route to drive
 }
 
 Options is cli.Cli { route as "-r --route N" }
