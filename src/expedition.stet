@@ -146,6 +146,9 @@ pub fn Expedition.drive(edit self) {
       == sleds.total(old @sleds, :food) - shown.cost().food - shown.handover
   }
 
+  // That fuel comes off the sleds, and none of it out of the station's tank.
+  claim @unloaded == old @unloaded
+
   // No tractor is overloaded.
   claim if succeeds and (old self).plan() is some(shown) {
     every tractor: Tractor {
