@@ -86,3 +86,66 @@ test "a few drums on each of many sleds are searched in good time" {
   // With 5 on each there are 35 drums, and hauling them all burns 36 at best.
   expect answers == [false, false, false, true]
 }
+
+// The way home from the station, with the hut delivered.
+fn at_station(leg: Leg, fuel: [Drums], food: Crates) -> Plan {
+  var next = plan_with(Leg { ..leg, heading: :home }, fuel, food)
+  for edit sled in next.sleds { sled.place = :parked(route.station) }
+  next
+}
+
+// Tries every way of sharing up to `drums` between two sleds, and every way of hitching each.
+fn can_leave_station_slowly(leg: Leg, drums: Drums, food: Crates) -> Bool {
+  for lighter in 0..=drums / 2 {
+    for heavier in lighter..=drums - lighter {
+      var next = plan_with(Leg { ..leg, heading: :home }, [lighter, heavier], food)
+      next.sleds.retain(sled => sled.cargo is not :hut)
+      if can_leave_slowly(next) { return true }
+    }
+  }
+
+  false
+}
+
+test "at the station, the search and a full enumeration agree on the last drum that's needed" {
+  set_time_limit(120s)
+  leg = each(route.Route.new(1).legs)
+  food: Crates = each(4, 12)
+  var drums = 0
+  while not can_leave(at_station(leg, [drums, 0], food), route.station) { drums += 1 }
+  expect can_leave_station_slowly(leg, drums, food)
+  expect not can_leave_station_slowly(leg, drums - 1, food)
+}
+
+const last_climb = Leg { km: 80, snow: :hard, slope: :steep }
+
+test "sharing fuel between sleds can save a drum, but only the station has a tank to do it with" {
+  expect can_leave(at_station(last_climb, [16, 0], 12), route.station)
+  expect not can_leave(at_station(last_climb, [15, 0], 12), route.station)
+  expect not can_leave(at_station(last_climb, [16], 12), route.station)
+  expect not can_leave(plan_with(last_climb.reversed(), [16, 0], 12), here, unloaded: 80)
+}
+
+test "dregs on many sleds can be poured together at the station" {
+  dregs: List<Drums> = List.filled(9, 2)
+  expect can_leave(at_station(last_climb, dregs, 12), route.station)
+  expect not can_leave(plan_with(last_climb.reversed(), dregs, 12), here)
+}
+
+test "fuel in the tank counts, if there's a sled to put it on" {
+  expect can_leave(at_station(last_climb, [0], 12), route.station, unloaded: 300)
+  expect not can_leave(at_station(last_climb, [], 12), route.station, unloaded: 300)
+  expect not can_leave(at_station(last_climb, [80], 3), route.station, unloaded: 300)
+}
+
+// This is the worst case at the station, where nine sleds share a drum too few.
+test "the ways of sharing the tank are searched in good time" {
+  set_time_limit(120s)
+  var next = at_station(Leg { km: 90, snow: :deep, slope: :flat }, List.filled(9, 0), 4)
+  for _ in 0..2 {
+    next.sleds.push(Sled { cargo: :food, amount: 4, place: :parked(route.station) })
+  }
+
+  expect not can_leave(next, route.station, unloaded: 31)
+  expect can_leave(next, route.station, unloaded: 32)
+}

@@ -118,9 +118,11 @@ fn press_on(edit state: App, pick: Pick, keys: Str) -> Text {
 }
 
 // Has the pilot hitch up all else that's useful, makes its moves with the keys, and drives.
-fn drive_leg(edit state: App, leaving: [sleds.SledId] = []) -> Text {
+fn drive_leg(edit state: App, leaving: [sleds.SledId] = [], taking: [sleds.SledId] = []) -> Text {
   var wanted = copy state.journey
-  expect pilot.hitch_up(edit wanted, pilot.useful_sleds(wanted).filter(id => not leaving.has(id)))
+  var train = pilot.useful_sleds(wanted).filter(id => not leaving.has(id))
+  train.extend(taking)
+  expect pilot.hitch_up(edit wanted, train)
   for at, tractor in wanted.order { _ = press_on(edit state, :tractor(tractor), "{at + 1}") }
   for id, sled in wanted.sleds {
     if sled.place == state.journey.sleds[id].place { continue }
@@ -266,4 +268,25 @@ test "a crew that can't feed the station is told so" {
   _ = drive_leg(edit state, leaving: [11, 12])
   while not state.is_stranded { screen = drive_leg(edit state) }
   expect screen.contains("Stranded at Camp 5.") and screen.contains("24 crates left for")
+}
+
+test "a crew that can only leave the station by sharing its fuel between sleds isn't stranded" {
+  (empty, fuel, no_food, food) = (3, 4, 10, 11)
+  var state = App.new(1)
+  for id in [12, 9, 8, 7, 6] { _ = drive_leg(edit state, leaving: [id]) }
+  _ = drive_leg(edit state, leaving: [5], taking: [empty])
+  expect [empty, fuel, no_food, food].map(id => Int(state.journey.sleds[id].amount))
+    == [0, 16, 0, 12]
+  expect state.journey.ledger().aboard == 16 and not state.is_stranded
+
+  for at, tractor in tractors.heaviest_first {
+    _ = press_on(edit state, :tractor(tractor), "{at + 1}")
+  }
+
+  _ = press_on(edit state, :sled(no_food), "d")
+  _ = press_on(edit state, :sled(fuel), "uuuu2")
+  _ = press_on(edit state, :sled(empty), "L3")
+  expect press_on(edit state, :sled(food), "2\r").contains("Cost: 16 fuel")
+  _ = type_keys(edit state, "y")
+  expect state.journey.camp() == 5
 }
