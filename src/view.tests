@@ -1,21 +1,5 @@
-// A Session runs the view with no terminal.
-import ./app { Pick }
-import ./pilot
-
-const up = "\x1b[A"
-const down = "\x1b[B"
-const right = "\x1b[C"
-const left = "\x1b[D"
-
-fn render(edit session: ui.Session, edit state: App) -> Frame {
-  session.render((edit provider) => with ui.View = edit provider { show(edit state) })
-}
-
-// Types these keys, and returns the screen.
-fn type_keys(edit state: App, keys: Str, size: (Int, Int) = (80, 24)) -> Frame {
-  var session = ui.Session.new(size)
-  session.send_keys(keys, uses_alt: false)
-  render(edit session, edit state)
+import ./player {
+  at_station, down, drive_leg, full_fuel_sled, left, press_on, render, right, type_keys, up,
 }
 
 fn screen_after(keys: Str) -> Text {
@@ -96,58 +80,6 @@ test "a small window takes no moves" {
   var state = App.new(1)
   screen = type_keys(edit state, "3", each((79, 24), (80, 23)))
   expect screen.text().contains("Make the window at least 80 by 24") and state == App.new(1)
-}
-
-// Moves the cursor as the arrow keys do.
-fn go_to(edit state: App, wanted: Pick) {
-  for _ in 0..4 {
-    for _ in 0..=sleds.sled_count {
-      if state.pick == wanted { return }
-      state.move_cursor(1, 0)
-    }
-
-    state.move_cursor(0, 1)
-  }
-
-  panic("the cursor can't reach {wanted}")
-}
-
-fn press_on(edit state: App, pick: Pick, keys: Str) -> Text {
-  go_to(edit state, pick)
-  type_keys(edit state, keys).text()
-}
-
-// Has the pilot hitch up all else that's useful, makes its moves with the keys, and drives.
-fn drive_leg(edit state: App, leaving: [sleds.SledId] = [], taking: [sleds.SledId] = []) -> Text {
-  var wanted = copy state.journey
-  var train = pilot.useful_sleds(wanted).filter(id => not leaving.has(id))
-  train.extend(taking)
-  expect pilot.hitch_up(edit wanted, train)
-  for at, tractor in wanted.order { _ = press_on(edit state, :tractor(tractor), "{at + 1}") }
-  for id, sled in wanted.sleds {
-    if sled.place == state.journey.sleds[id].place { continue }
-    _ = press_on(edit state, :sled(id), match sled.place {
-      :hitched(tractor, :first) => "{tractors.position_of(wanted.order, tractor) + 1}"
-      :hitched(tractor, :second) => "{tractors.position_of(wanted.order, tractor) + 1}t"
-      :parked(_) => "d"
-    })
-  }
-
-  expect state.journey == wanted
-  type_keys(edit state, "\ry").text()
-}
-
-fn at_station() -> App {
-  var state = App.new(1)
-  for _ in 0..route.leg_count { _ = drive_leg(edit state) }
-  state
-}
-
-fn full_fuel_sled(state: App) -> Pick {
-  :sled(
-    state.journey.sleds.find_where(sled => sled.is_hitched() and sled.holds(:fuel) == 80)
-      else panic("none is full")
-  )
 }
 
 // Route 1 starts with the Ox overloaded, and these keys mend that.

@@ -1,0 +1,81 @@
+// Plays the game by its keys, for the tests. A Session runs the view with no terminal.
+import extra/term_ui as ui
+import extra/tui { Frame }
+import ./app { App, Pick }
+import ./pilot
+import ./route
+import ./sleds
+import ./tractors
+import ./view
+
+pub const up = "\x1b[A"
+pub const down = "\x1b[B"
+pub const right = "\x1b[C"
+pub const left = "\x1b[D"
+
+pub fn render(edit session: ui.Session, edit state: App) -> Frame {
+  session.render((edit provider) => with ui.View = edit provider { view.show(edit state) })
+}
+
+// Types these keys, and returns the screen.
+pub fn type_keys(edit state: App, keys: Str, size: (Int, Int) = (80, 24)) -> Frame {
+  var session = ui.Session.new(size)
+  session.send_keys(keys, uses_alt: false)
+  render(edit session, edit state)
+}
+
+// Moves the cursor as the arrow keys do.
+fn go_to(edit state: App, wanted: Pick) {
+  for _ in 0..4 {
+    for _ in 0..=sleds.sled_count {
+      if state.pick == wanted { return }
+      state.move_cursor(1, 0)
+    }
+
+    state.move_cursor(0, 1)
+  }
+
+  panic("the cursor can't reach {wanted}")
+}
+
+pub fn press_on(edit state: App, pick: Pick, keys: Str) -> Text {
+  go_to(edit state, pick)
+  type_keys(edit state, keys).text()
+}
+
+// Has the pilot hitch up all else that's useful, makes its moves with the keys, and drives.
+pub fn drive_leg(
+  edit state: App,
+  leaving: [sleds.SledId] = [],
+  taking: [sleds.SledId] = [],
+) -> Text {
+  var wanted = copy state.journey
+  var train = pilot.useful_sleds(wanted).filter(id => not leaving.has(id))
+  train.extend(taking)
+  expect pilot.hitch_up(edit wanted, train)
+  for at, tractor in wanted.order { _ = press_on(edit state, :tractor(tractor), "{at + 1}") }
+  for id, sled in wanted.sleds {
+    if sled.place == state.journey.sleds[id].place { continue }
+    _ = press_on(edit state, :sled(id), match sled.place {
+      :hitched(tractor, :first) => "{tractors.position_of(wanted.order, tractor) + 1}"
+      :hitched(tractor, :second) => "{tractors.position_of(wanted.order, tractor) + 1}t"
+      :parked(_) => "d"
+    })
+  }
+
+  expect state.journey == wanted
+  type_keys(edit state, "\ry").text()
+}
+
+pub fn at_station() -> App {
+  var state = App.new(1)
+  for _ in 0..route.leg_count { _ = drive_leg(edit state) }
+  state
+}
+
+pub fn full_fuel_sled(state: App) -> Pick {
+  :sled(
+    state.journey.sleds.find_where(sled => sled.is_hitched() and sled.holds(:fuel) == 80)
+      else panic("none is full")
+  )
+}
