@@ -71,10 +71,15 @@ fn packed(take next: Plan, team: [Tractor], ids: [SledId]) -> Plan {
 }
 
 // Drives one leg. Returns false if the pilot can't find a way to.
-//
+pub fn play_leg(edit journey: Expedition, lays_depots: Bool) -> Bool {
+  if not prepare_leg(edit journey, lays_depots) { return false }
+  journey.drive()
+  true
+}
+
 // On the way south it leaves a sled as a depot if all of its load will be used on the way home. At
 // the station it delivers all that the outlook calls spare.
-pub fn play_leg(edit journey: Expedition, lays_depots: Bool) -> Bool {
+pub fn prepare_leg(edit journey: Expedition, lays_depots: Bool) -> Bool {
   var wanted = useful_sleds(journey)
   if lays_depots and journey.stage() < route.leg_count {
     for id in copy wanted {
@@ -87,9 +92,7 @@ pub fn play_leg(edit journey: Expedition, lays_depots: Bool) -> Bool {
 
   if journey.stage() == route.leg_count { deliver(edit journey) }
   if journey.stage() >= route.leg_count { wanted = useful_sleds(journey) }
-  if not hitch_up(edit journey, wanted) { return false }
-  journey.drive()
-  true
+  hitch_up(edit journey, wanted)
 }
 
 fn is_worth_leaving(journey: Expedition, id: SledId) -> Bool {

@@ -2,6 +2,8 @@
 import extra/term_ui as ui
 import extra/tui { Frame }
 import ./app { App, Pick }
+import ./audit
+import ./expedition { Expedition }
 import ./pilot
 import ./route
 import ./sleds
@@ -13,8 +15,11 @@ pub const down = "\x1b[B"
 pub const right = "\x1b[C"
 pub const left = "\x1b[D"
 
+// Every screen that a test draws at the usual size is compared with the game.
 pub fn render(edit session: ui.Session, edit state: App) -> Frame {
-  session.render((edit provider) => with ui.View = edit provider { view.show(edit state) })
+  frame = session.render((edit provider) => with ui.View = edit provider { view.show(edit state) })
+  if (frame.columns, frame.rows) == (80, 24) { audit.expect_true_screen(state, frame) }
+  frame
 }
 
 // Types these keys, and returns the screen.
@@ -53,8 +58,24 @@ pub fn drive_leg(
   var train = pilot.useful_sleds(wanted).filter(id => not leaving.has(id))
   train.extend(taking)
   expect pilot.hitch_up(edit wanted, train)
+  drive_as(edit state, wanted)
+}
+
+// The same, but the pilot also lays depots and delivers what it can spare.
+pub fn play_leg(edit state: App) -> Text {
+  var wanted = copy state.journey
+  expect pilot.prepare_leg(edit wanted, lays_depots: true)
+  drive_as(edit state, wanted)
+}
+
+fn drive_as(edit state: App, wanted: Expedition) -> Text {
   for at, tractor in wanted.order { _ = press_on(edit state, :tractor(tractor), "{at + 1}") }
   for id, sled in wanted.sleds {
+    unloaded = state.journey.sleds[id].amount - sled.amount
+    if unloaded > 0 {
+      _ = press_on(edit state, :sled(id), "U".repeat(unloaded / 10) + "u".repeat(unloaded % 10))
+    }
+
     if sled.place == state.journey.sleds[id].place { continue }
     _ = press_on(edit state, :sled(id), match sled.place {
       :hitched(tractor, :first) => "{tractors.position_of(wanted.order, tractor) + 1}"

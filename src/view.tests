@@ -1,5 +1,6 @@
 import ./player {
-  at_station, down, drive_leg, full_fuel_sled, left, press_on, render, right, type_keys, up,
+  at_station, down, drive_leg, full_fuel_sled, left, play_leg, press_on, render, right, type_keys,
+  up,
 }
 
 fn screen_after(keys: Str) -> Text {
@@ -221,4 +222,55 @@ test "a crew that can only leave the station by sharing its fuel between sleds i
   expect press_on(edit state, :sled(food), "2\r").contains("Cost: 16 fuel")
   _ = type_keys(edit state, "y")
   expect state.journey.camp() == 5
+}
+
+test "the screen is true all through a journey with depots and second trips" {
+  var state = App.new(each(1, 2, 42, 999)), has_laid_depots = false
+  while not state.is_over() {
+    _ = play_leg(edit state)
+    has_laid_depots = has_laid_depots or state.journey.ledger().in_depots > 0
+  }
+
+  expect state.journey.is_home() and has_laid_depots
+  expect state.journey.log.any(cost => cost.days == 4)
+}
+
+test "the chart shows the ground in order, and what's in each depot" {
+  var state = App.new(1)
+  _ = drive_leg(edit state, leaving: [9])
+  _ = drive_leg(edit state, leaving: [7, 8, 12])
+  _ = press_on(edit state, :sled(11), "d")
+  expect type_keys(edit state, "").text().lines()[1..8] == [
+    "                                                                            ⌂",
+    "                           ▪▪►                           ▁▁▁▂▂▃▃▃▄▄▅▅▆▆▆▇▇██████",
+    "~~~~▂▂▂▂▂▂▂▂▂▂▂▂▂▂▂▂▂▂▂▂▂▂▂▂▂▃▃▃▃▃▃▄▄▄▄▄▄▅▅▅▅▅▅▆▆▆▆▆▆▇▇█████████████████████████",
+    "  Coast      Camp 1      Camp 2      Camp 3      Camp 4      Camp 5      Station",
+    "     40 km flat  70 km flat  50 km hill  90 km hill  60 km steep 80 km steep",
+    "      soft ←13    soft ←23   drifted ←14 drifted ←28  deep ←23    hard ←22",
+    "  [80]      [160](30)     (30)",
+  ]
+}
+
+test "a leg that's refused says why" {
+  var state = App.new(1)
+  for id in 1..=9 { _ = press_on(edit state, :sled(id), "d") }
+  expect type_keys(edit state, "").text().contains("The hitched sleds are 19 drums of fuel short.")
+  expect press_on(edit state, :sled(0), "d").contains("so it has to come along.")
+  for id in 0..=3 { _ = press_on(edit state, :sled(id), "3t") }
+  expect type_keys(edit state, "").text().contains("The Fox is overloaded on its second trip.")
+
+  state = at_station()
+  expect press_on(edit state, :sled(0), "1").contains("The hut stays at the station.")
+  _ = press_on(edit state, :sled(0), "d")
+  for id in 10..=12 {
+    if state.journey.sleds[id].is_hitched() { _ = press_on(edit state, :sled(id), "d") }
+  }
+
+  expect type_keys(edit state, "").text().contains("The hitched sleds are 4 crates of food short.")
+}
+
+test "the gauge of the heaviest train fits on the screen" {
+  var state = App.new(1)
+  for id in 0..sleds.sled_count { _ = press_on(edit state, :sled(id), "1t") }
+  expect type_keys(edit state, "").text().contains("2nd trip !!!!!!!!!! 1030/588 burns 32")
 }

@@ -1,0 +1,213 @@
+// Reads a screen of 80 by 24 as a player would, and compares each figure on it with the game.
+//
+// It has its own words and sums, and calls nothing that draws, so that a slip there can't hide
+// here.
+import extra/term_ui as ui
+import extra/tui { Frame }
+import ./app { App }
+import ./expedition { Expedition }
+import ./outlook
+import ./plan { Plan }
+import ./sleds { Cargo, Place, Sled }
+import ./tractors { Tractor, Trip }
+
+const camp_names = ["Coast", "Camp 1", "Camp 2", "Camp 3", "Camp 4", "Camp 5", "Station"]
+
+// The camp that's reached after each number of legs.
+const camps_in_turn = [0, 1, 2, 3, 4, 5, 6, 5, 4, 3, 2, 1, 0]
+
+pub fn expect_true_screen(state: App, frame: Frame) {
+  if state.dialog is not none { return }
+  journey = state.journey
+  screen = rows_of(frame)
+  expect screen[0] == " SLED TRAINS SOUTH  Route {journey.route.number}  Day {day(journey)}"
+  expect_true_chart(journey, frame)
+  if state.is_over() { return }
+
+  next = journey.plan() else panic("the game isn't over")
+  station_food = if journey.stage() == 5 { "and 24 food for the station " } else { "" }
+  expect screen[8].replace("─", "")
+    == " To {name_at(journey.stage() + 1)}: {cost(next)} {station_food}"
+  expect_true_yard(state, next, frame)
+  if state.notice is none { expect screen[20].trim().starts_with(status(journey, next)) }
+  expect screen[21] == ledger(journey)
+  expect screen[22] == " ← {way_home(journey, next)}"
+}
+
+fn expect_true_chart(journey: Expedition, frame: Frame) {
+  screen = rows_of(frame)
+  stage = journey.stage()
+  burns_home = outlook.way_home(journey).burns
+  for at, leg in journey.route.legs {
+    expect columns(screen[5], 4 + 12 * at, 12) == "{leg.km} km {leg.slope.name}"
+    is_ahead = stage < 12 - at
+    way_back = if is_ahead { " ←{burns_home[at]}" } else { "" }
+    expect columns(screen[6], 4 + 12 * at, 12) == "{leg.snow.name}{way_back}"
+  }
+
+  for camp, name in camp_names {
+    expect columns(screen[4], 12 * camp - 2, 12) == name
+    (fuel, food) = (parked(journey, camp, :fuel), parked(journey, camp, :food))
+    depot = (if fuel > 0 { "[{fuel}]" } else { "" }) + if food > 0 { "({food})" } else { "" }
+    expect columns(screen[7], 12 * camp - 2, 12) == if name == "Station" { "" } else { depot }
+  }
+
+  // The convoy is drawn over its camp, and the next leg stands out.
+  convoy = if stage < 6 { "▪▪►" } else { "◄▪▪" }
+  expect screen[1..4].any(row => columns(row, 12 * camps_in_turn[stage] + 3, 3) == convoy)
+  bold = frame.runs()[5].filter(run => run.style.bold).map(run => run.text).join("")
+  expect bold
+    == if journey.plan() is some(next) { "{next.leg.km} km {next.leg.slope.name}" } else { "" }
+}
+
+fn expect_true_yard(state: App, next: Plan, frame: Frame) {
+  // Sleds can look alike, so the cursor is checked both by where it is and by what's under it.
+  screen = rows_of(frame, masks_cursor: true)
+  expect ui.highlighted_text(frame).trim() == match state.pick {
+    :tractor(tractor) =>
+      "{(next.order.find(tractor) else panic("it's in the convoy")) + 1} {tractor.title}"
+    :sled(id) => picture(next.sleds[id])
+  }
+
+  for position, tractor in next.order {
+    (train, gauges) = (screen[9 + 3 * position], screen[11 + 3 * position])
+    name = "{position + 1} {tractor.title}"
+    expect columns(train, 0, 7)
+      == if state.pick == :tractor(tractor) { "*".repeat(name.size) } else { name }
+
+    (first, second) =
+      (pictures(state, :hitched(tractor, :first)), pictures(state, :hitched(tractor, :second)))
+    expect columns(train, 13, 67)
+      == if second.is_empty() { first } else { "{first} ┊ {second}".trim() }
+    expect columns(gauges, 0, 42) == gauge(next, tractor, :first)
+    expect columns(gauges, 42, 38)
+      == if second.is_empty() { "" } else { "2nd trip {gauge(next, tractor, :second)}" }
+  }
+
+  camp = state.journey.camp()
+  depot = pictures(state, :parked(camp))
+  expect columns(screen[18], 0, 13) == if camp == 6 { "d Station" } else { "d Depot" }
+  expect columns(screen[18], 13, 67) == if depot.is_empty() { "nothing left here" } else { depot }
+}
+
+fn pictures(state: App, place: Place) -> Text {
+  var found = List<Text>()
+  for id, sled in state.journey.sleds {
+    if sled.place != place { continue }
+    found.push(if state.pick == :sled(id) { "****" } else { picture(sled) })
+  }
+
+  found.join(" ")
+}
+
+fn picture(sled: Sled) -> Text {
+  amount = if sled.amount < 10 { " {sled.amount}" } else { "{sled.amount}" }
+  match sled.cargo {
+    :hut => `/⌂⌂\`
+    :fuel => "[{amount}]"
+    :food => "({amount})"
+  }
+}
+
+fn gauge(next: Plan, tractor: Tractor, trip: Trip) -> Text {
+  (load, limit) = (next.load(tractor, trip), next.limit(tractor, trip))
+  tenths = 10 * load / limit
+  bar = if load > limit { "!!!!!!!!!!" } else { "━".repeat(tenths) + "·".repeat(10 - tenths) }
+  "{bar} {load}/{limit} burns {next.burn(tractor, trip)}"
+}
+
+// How the line under the depot begins.
+fn status(journey: Expedition, next: Plan) -> Text {
+  reason = next.refusal() else {
+    return if journey.stage() == 6 { "Deliver a sled with d" } else { "Ready to drive." }
+  }
+
+  match reason {
+    :overloaded(tractor, :first) => "The {tractor.title} is overloaded."
+    :overloaded(tractor, :second) => "The {tractor.title} is overloaded on its second trip."
+    :hut_left_behind => "The crew lives in the hut"
+    :hut_taken_home => "The hut stays at the station."
+    :short_of_fuel(missing) => "The hitched sleds are {drums(missing)} of fuel short."
+    :short_of_food(missing) => "The hitched sleds are {crates(missing)} of food short."
+  }
+}
+
+fn cost(next: Plan) -> Text {
+  price = next.cost()
+  "{price.fuel} fuel, {price.food} food, {price.days} days"
+}
+
+fn ledger(journey: Expedition) -> Text {
+  in_depots = [0, 1, 2, 3, 4, 5].sum(camp => parked(journey, camp, :fuel))
+  burned = journey.log.sum(leg => leg.fuel)
+  " [Fuel] {hitched(journey, :fuel)} aboard, {in_depots} in depots, {delivered(journey)} delivered, "
+    + "{burned} burned  (Food) {hitched(journey, :food)} aboard"
+}
+
+fn way_home(journey: Expedition, next: Plan) -> Text {
+  spare = outlook.spare(journey, next)
+  food = margin(spare.food, "food")
+  if journey.stage() < 6 {
+    return "Way home: about {outlook.way_home(journey).fuel} fuel from the station. {food}."
+  }
+
+  "Way home: about {margin(spare.fuel else panic("it's homeward bound"), "fuel")}, and {food}."
+}
+
+fn margin(spare: Int, what: Str) -> Text {
+  "{spare.abs()} {what} {if spare < 0 { "short" } else { "to spare" }}"
+}
+
+fn drums(count: Int) -> Text {
+  if count == 1 { "1 drum" } else { "{count} drums" }
+}
+
+fn crates(count: Int) -> Text {
+  if count == 1 { "1 crate" } else { "{count} crates" }
+}
+
+fn name_at(stage: Int) -> Str { camp_names[camps_in_turn[stage]] }
+
+fn day(journey: Expedition) -> Int { 1 + journey.log.sum(leg => leg.days) }
+
+fn hitched(journey: Expedition, cargo: Cargo) -> Int {
+  journey.sleds
+    .filter(sled => sled.cargo == cargo and sled.place is :hitched(_, _))
+    .sum(sled => sled.amount)
+}
+
+fn parked(journey: Expedition, camp: Int, cargo: Cargo) -> Int {
+  journey.sleds
+    .filter(sled => sled.cargo == cargo and sled.place == :parked(camp))
+    .sum(sled => sled.amount)
+}
+
+fn delivered(journey: Expedition) -> Int { journey.unloaded + parked(journey, 6, :fuel) }
+
+// With `masks_cursor`, whatever is highlighted reads as stars.
+fn rows_of(frame: Frame, masks_cursor: Bool = false) -> List<Text> {
+  frame.runs().map(runs => {
+    var row = ""
+    for run in runs {
+      row.add(
+        if masks_cursor and run.style.reverse {
+          "*".repeat(run.text.char_count())
+        } else {
+          run.text
+        }
+      )
+    }
+
+    "{row.trim_end()}"
+  })
+}
+
+// The text in some columns of a row, without the spaces around it.
+fn columns(row: Str, from: Int, count: Int) -> Text {
+  var text = ""
+  for at, char in row.char_list() {
+    if from <= at < from + count { text.push_char(char) }
+  }
+
+  "{text.trim()}"
+}
