@@ -10,6 +10,7 @@ import ./outlook
 import ./plan { Plan }
 import ./sleds { Cargo, Place, Sled }
 import ./tractors { Tractor, Trip }
+import ./words
 
 const camp_names = ["Coast", "Camp 1", "Camp 2", "Camp 3", "Camp 4", "Camp 5", "Station"]
 
@@ -17,12 +18,13 @@ const camp_names = ["Coast", "Camp 1", "Camp 2", "Camp 3", "Camp 4", "Camp 5", "
 const camps_in_turn = [0, 1, 2, 3, 4, 5, 6, 5, 4, 3, 2, 1, 0]
 
 pub fn expect_true_screen(state: App, frame: Frame) {
-  if state.dialog is not none { return }
   journey = state.journey
   screen = rows_of(frame)
+  if state.dialog == :departure { return expect_true_departure(journey, screen) }
+  if state.dialog is not none { return }
   expect screen[0] == " SLED TRAINS SOUTH  Route {journey.route.number}  Day {day(journey)}"
   expect_true_chart(journey, frame)
-  if state.is_over() { return }
+  if state.is_over() { return expect_true_ending(journey, screen) }
 
   next = journey.plan() else panic("the game isn't over")
   station_food = if journey.stage() == 5 { "and 24 food for the station " } else { "" }
@@ -88,6 +90,64 @@ fn expect_true_yard(state: App, next: Plan, frame: Frame) {
   depot = pictures(state, :parked(camp))
   expect columns(screen[18], 0, 13) == if camp == 6 { "d Station" } else { "d Depot" }
   expect columns(screen[18], 13, 67) == if depot.is_empty() { "nothing left here" } else { depot }
+}
+
+fn expect_true_departure(journey: Expedition, screen: [Text]) {
+  next = journey.plan() else panic("there's a leg to drive")
+  var wanted = List<Text>()
+  for trip in Trip.all {
+    for tractor in next.order {
+      (load, limit) = (next.load(tractor, trip), next.limit(tractor, trip))
+      if trip is :second and load == 0 { continue }
+      who = tractor.title + if trip is :second { ", 2nd trip" } else { "" }
+      wanted.push("{who} pulls {load} of {limit} burns {next.burn(tractor, trip)}")
+    }
+  }
+
+  wanted.push("Cost: {cost(next)}")
+  if journey.stage() == 5 { wanted.push("The station takes the hut and 24 crates.") }
+  if journey.stage() == 6 {
+    wanted.push("You deliver {drums(delivered(journey))}, for good.")
+  }
+
+  wanted.push(way_home(journey, next))
+  wanted.push("y drive escape not yet")
+
+  shown = screen.filter_map(row => row.split_text("│").get(1).map(inside => squeezed(inside)))
+  expect shown.filter(row => not row.starts_with("─")) == wanted
+  expect screen.any(row => row.contains("╭ Drive to {name_at(journey.stage() + 1)}? "))
+}
+
+// The log is on the left, and the outcome is on the right.
+fn expect_true_ending(journey: Expedition, screen: [Text]) {
+  var log: List<Text> = ["Leg Fuel Food Days"]
+  for stage, leg in journey.log {
+    log.push("{name_at(stage)} to {name_at(stage + 1)} {leg.fuel} {leg.food} {leg.days}")
+  }
+
+  log.grow_to(13, "")
+  expect screen[9..22].map(row => squeezed(columns(row, 0, 39))) == log
+  expect screen[22] == ledger(journey)
+
+  outcome = squeezed(screen[9..22].map(row => columns(row, 39, 41)).join(" "))
+  if journey.stage() == 12 {
+    score = delivered(journey)
+    expect outcome == "The crew is home. Score: {drums(score)} delivered {words.verdict(score)}"
+    return
+  }
+
+  camp = journey.camp()
+  fuel = drums(hitched(journey, :fuel) + parked(journey, camp, :fuel))
+  food = crates(hitched(journey, :food) + parked(journey, camp, :food))
+  expect outcome
+    == "Stranded at {camp_names[camp]}. "
+      + "With {fuel} of fuel and {food} of food, there's no way to make the next leg. "
+      + (if journey.stage() == 5 {
+        "It has to end with 24 crates left for the station. "
+      } else {
+        ""
+      })
+      + "A plane fetches the crew, and there's no score."
 }
 
 fn pictures(state: App, place: Place) -> Text {
@@ -211,3 +271,5 @@ fn columns(row: Str, from: Int, count: Int) -> Text {
 
   "{text.trim()}"
 }
+
+fn squeezed(text: Str) -> Text { text.words().list().join(" ") }

@@ -85,7 +85,8 @@ fn drive_as(edit state: App, wanted: Expedition) -> Text {
   }
 
   expect state.journey == wanted
-  type_keys(edit state, "\ry").text()
+  _ = type_keys(edit state, "\r")
+  type_keys(edit state, "y").text()
 }
 
 pub fn at_station() -> App {

@@ -123,6 +123,25 @@ test "a whole game ends with the log and the score" {
   expect type_keys(edit state, "r").text() == screen_after("")
 }
 
+test "the score counts the tank and the sleds left at the station, and no other fuel" {
+  var state = at_station(), screen = ""
+  _ = press_on(edit state, full_fuel_sled(state), "d")
+  expect press_on(edit state, full_fuel_sled(state), "Uuu\r")
+    .contains("You deliver 92 drums, for good.")
+  _ = type_keys(edit state, "n")
+  delivered = state.sleds_in(:parked(route.station))
+  for _ in 0..route.leg_count { screen = drive_leg(edit state, leaving: delivered) }
+  expect screen.contains("Score: 92 drums delivered") and state.journey.ledger().aboard > 0
+}
+
+test "the closing log has each leg's fuel, food and days" {
+  var state = App.new(1), screen = ""
+  _ = type_keys(edit state, "{lighten_the_ox}\ry")
+  while not state.is_over() { screen = drive_leg(edit state) }
+  expect screen.contains("Leg               Fuel  Food  Days")
+  expect screen.contains("Coast to Camp 1     51     8     4")
+}
+
 test "the player is warned before delivering the fuel for the way home" {
   var state = at_station()
   expect type_keys(edit state, "").text().contains("fuel to spare")
@@ -148,6 +167,11 @@ test "a crew that delivers too much is stranded, and has no score" {
 test "the help fits on the screen, and takes no moves" {
   page = screen_after("?")
   expect page.contains("Press Enter to play.") and not page.contains("…")
+  expect page.contains("24 crates of food") and page.contains("doubles the 4 food")
+  expect page.contains("a sled weighs 10, a drum or a crate 1, and the hut 90")
+  expect ["Ox       pulls 600", "Elk      pulls 450", "Fox      pulls 300"].all(
+    row => page.contains(row)
+  )
   expect screen_after("?3{right}d{each("\r", "\x1b", "?")}") == screen_after("")
 }
 
