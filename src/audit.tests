@@ -7,7 +7,7 @@ import extra/tui { Frame }
 import ./app { App }
 import ./expedition { Expedition }
 import ./outlook
-import ./plan { Plan }
+import ./plan { Cost, Plan }
 import ./sleds { Cargo, Place, Sled }
 import ./tractors { Tractor, Trip }
 import ./words
@@ -34,6 +34,30 @@ pub fn expect_true_screen(state: App, frame: Frame) {
   if state.notice is none { expect screen[20].trim().starts_with(status(journey, next)) }
   expect screen[21] == ledger(journey)
   expect screen[22] == " ← {way_home(journey, next)}"
+}
+
+// Works out what a leg took from what's missing afterward, and not from the plan or the log's
+// entry.
+pub fn expect_charged_as_shown(before: Expedition, shown: Str, after: Expedition) {
+  fuel = stock(before, :fuel) + before.unloaded - stock(after, :fuel) - after.unloaded
+  handed_over = if after.stage() == 6 { 24 } else { 0 }
+  eaten = stock(before, :food) - stock(after, :food) - handed_over
+  days = day(after) - day(before)
+  expect shown.contains("│ Cost: {fuel} fuel, {eaten} food, {days} days ")
+  expect shown.contains("The station takes the hut and 24 crates.") == (handed_over > 0)
+  expect after.log == before.log + [Cost { fuel, food: eaten, days }]
+  if before.stage() == 6 {
+    expect shown.contains("You deliver {drums(delivered(after))},")
+  }
+
+  if before.stage() > 6 { expect delivered(after) == delivered(before) }
+}
+
+// Between legs, things only move about.
+pub fn expect_nothing_charged(before: Expedition, after: Expedition) {
+  expect after.log == before.log and after.route == before.route
+  expect stock(after, :fuel) + after.unloaded == stock(before, :fuel) + before.unloaded
+  expect stock(after, :food) == stock(before, :food)
 }
 
 fn expect_true_chart(journey: Expedition, frame: Frame) {
@@ -229,6 +253,10 @@ fn crates(count: Int) -> Text {
 fn name_at(stage: Int) -> Str { camp_names[camps_in_turn[stage]] }
 
 fn day(journey: Expedition) -> Int { 1 + journey.log.sum(leg => leg.days) }
+
+fn stock(journey: Expedition, cargo: Cargo) -> Int {
+  journey.sleds.filter(sled => sled.cargo == cargo).sum(sled => sled.amount)
+}
 
 fn hitched(journey: Expedition, cargo: Cargo) -> Int {
   journey.sleds

@@ -58,17 +58,23 @@ pub fn drive_leg(
   var train = pilot.useful_sleds(wanted).filter(id => not leaving.has(id))
   train.extend(taking)
   expect pilot.hitch_up(edit wanted, train)
-  drive_as(edit state, wanted)
+  arrange_as(edit state, wanted)
+  drive(edit state)
 }
 
 // The same, but the pilot also lays depots and delivers what it can spare.
 pub fn play_leg(edit state: App) -> Text {
-  var wanted = copy state.journey
-  expect pilot.prepare_leg(edit wanted, lays_depots: true)
-  drive_as(edit state, wanted)
+  prepare_leg(edit state)
+  drive(edit state)
 }
 
-fn drive_as(edit state: App, wanted: Expedition) -> Text {
+pub fn prepare_leg(edit state: App) {
+  var wanted = copy state.journey
+  expect pilot.prepare_leg(edit wanted, lays_depots: true)
+  arrange_as(edit state, wanted)
+}
+
+fn arrange_as(edit state: App, wanted: Expedition) {
   for at, tractor in wanted.order { _ = press_on(edit state, :tractor(tractor), "{at + 1}") }
   for id, sled in wanted.sleds {
     unloaded = state.journey.sleds[id].amount - sled.amount
@@ -85,8 +91,14 @@ fn drive_as(edit state: App, wanted: Expedition) -> Text {
   }
 
   expect state.journey == wanted
-  _ = type_keys(edit state, "\r")
-  type_keys(edit state, "y").text()
+}
+
+pub fn drive(edit state: App) -> Text {
+  before = copy state.journey
+  shown = type_keys(edit state, "\r").text()
+  screen = type_keys(edit state, "y").text()
+  audit.expect_charged_as_shown(before, shown, state.journey)
+  screen
 }
 
 pub fn at_station() -> App {

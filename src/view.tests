@@ -1,6 +1,8 @@
+import random
+import ./audit
 import ./player {
-  at_station, down, drive_leg, full_fuel_sled, left, play_leg, press_on, render, right, type_keys,
-  up,
+  at_station, down, drive_leg, full_fuel_sled, left, play_leg, prepare_leg, press_on, render, right,
+  type_keys, up,
 }
 
 fn screen_after(keys: Str) -> Text {
@@ -81,6 +83,14 @@ test "a small window takes no moves" {
   var state = App.new(1)
   screen = type_keys(edit state, "3", each((79, 24), (80, 23)))
   expect screen.text().contains("Make the window at least 80 by 24") and state == App.new(1)
+}
+
+test "a window that shrinks over the cost can't accept it" {
+  var state = App.new(1)
+  _ = type_keys(edit state, "{lighten_the_ox}\r")
+  _ = type_keys(edit state, "y", each((79, 24), (80, 23)))
+  expect state.journey.stage() == 0
+  expect type_keys(edit state, "", (120, 50)).text().contains("Cost: 51 fuel, 8 food, 4 days")
 }
 
 // Route 1 starts with the Ox overloaded, and these keys mend that.
@@ -198,26 +208,71 @@ test "q asks first once the journey is under way" {
   expect not quits_after("{driven}q") and not quits_after("{driven}qny")
 }
 
-test "whatever is pressed, only y in the dialog burns fuel, and it burns what was shown" (
-  stage: route.Stage,
-  choices: List<u8>,
-) {
-  set_time_limit(120s)
-  var state = App.new(1), session = ui.Session.new((80, 24))
-  for _ in 0..stage { _ = drive_leg(edit state) }
-  var screen = render(edit session, edit state).text()
-  for choice in choices.first_items(40) {
-    before = copy state.journey
-    events = session.active_events()
-    session.send_event(events[choice % events.size])
-    shown = replace(edit screen, render(edit session, edit state).text())
-    if state.journey.stage() > before.stage() {
-      burned = before.ledger().aboard - state.journey.ledger().aboard
-      expect shown.contains("Cost: {burned} fuel")
-    } else if state.journey.stage() > 0 {
-      expect state.journey.log == before.log
+// Random keys seldom make Enter and y in a row, so that's a step of its own.
+type Step = press(u8) | drive
+
+// Presses one key, and checks what it cost against the screen that it was pressed on.
+fn press_fairly(edit session: ui.Session, edit state: App, event: tui.Event) {
+  before = copy state
+  shown = render(edit session, edit state).text()
+  session.send_event(event)
+  _ = render(edit session, edit state)
+
+  may_restart = before.dialog == :new_game or before.is_over()
+  if state.journey.stage() > before.journey.stage() {
+    expect event == :key(:char('y'), :plain)
+    audit.expect_charged_as_shown(before.journey, shown, state.journey)
+  } else if not (may_restart and state == App.new(state.journey.route.number)) {
+    audit.expect_nothing_charged(before.journey, state.journey)
+  }
+}
+
+fn take_step(edit session: ui.Session, edit state: App, step: Step) {
+  match step {
+    :press(choice) => {
+      events = session.active_events()
+      press_fairly(edit session, edit state, events[choice % events.size])
+    }
+    :drive => for key in [tui.Key.enter, :char('y')] {
+      press_fairly(edit session, edit state, :key(key, :plain))
     }
   }
+}
+
+test "whatever is pressed, only y in the dialog costs anything, and it costs what was shown" (
+  number: route.RouteNumber,
+  stage: route.Stage,
+  steps: List<Step>,
+) {
+  set_time_limit(120s)
+  var state = App.new(number), session = ui.Session.new((80, 24))
+  for _ in 0..stage { _ = play_leg(edit state) }
+  _ = render(edit session, edit state)
+  for step in steps.first_items(40) { take_step(edit session, edit state, step) }
+}
+
+// Most random trains are refused, so this starts from ones that can be driven, in every camp.
+test "a player who changes a good train at random is charged what was shown" {
+  set_time_limit(120s)
+  var rng = random.new(each(0..4)), legs_driven = 0
+  var state = App.new(1 + rng.below(route.route_count))
+  while not state.is_over() {
+    prepare_leg(edit state)
+    for _ in 0..4 {
+      var changed = copy state, session = ui.Session.new((80, 24))
+      _ = render(edit session, edit changed)
+      for _ in 0..8 {
+        take_step(edit session, edit changed, :press(u8(rng.below(256))))
+      }
+
+      take_step(edit session, edit changed, :drive)
+      if changed.journey.stage() > state.journey.stage() { legs_driven += 1 }
+    }
+
+    _ = player.drive(edit state)
+  }
+
+  expect legs_driven >= 10
 }
 
 test "a crew that can't feed the station is told so" {
