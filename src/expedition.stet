@@ -1,7 +1,7 @@
 // One journey to the station and back. Every move of the game is a method here.
 import ./plan { Cost, Plan }
 import ./route { Camp, Route, RouteNumber, Stage }
-import ./sleds { Sled, SledId }
+import ./sleds { Place, Sled, SledId }
 import ./tractors { Order, Position, Tractor, Trip }
 
 pub const starting_fuel = 720
@@ -18,6 +18,7 @@ pub type Expedition {
   pub readonly unloaded: Size = 0,
 }
   claim @sleds.size == sleds.sled_count and @log.size <= route.last_stage
+  claim every sled in @sleds { sled.amount <= sled.cargo.capacity }
   // No fuel appears or vanishes.
   claim sleds.total(@sleds, :fuel) + @unloaded + @log.sum(cost => cost.fuel) == starting_fuel
   // Nothing changes what a leg has cost.
@@ -30,6 +31,21 @@ pub type Expedition {
   claim every pub method {
     every id, was in old @sleds { was.is_at((old self).camp()) or @sleds[id] == was }
   }
+  // Between legs, things only move about within the camp.
+  claim every pub method except [drive] { @is_rearranged_from(old self) }
+
+pub spec fn Expedition.is_rearranged_from(self, before: Expedition) -> Bool {
+  @route == before.route
+    and @log == before.log
+    and (before.camp() == route.station or @unloaded == before.unloaded)
+    and sleds.are_rearranged(@sleds, before.sleds, before.camp())
+}
+
+// So that holds after any number of moves.
+pub proof fn rearrangements_add_up(first: Expedition, second: Expedition, third: Expedition) {
+  require second.is_rearranged_from(first), third.is_rearranged_from(second)
+  claim third.is_rearranged_from(first)
+}
 
 // Where the fuel is. What's on a sled that's parked at the station counts as delivered.
 pub data Ledger { aboard: Int, in_depots: Int, delivered: Int, burned: Int }
@@ -87,6 +103,11 @@ pub fn Expedition.plan(self) -> Plan? {
     @route.leg_at(@stage()) == next.leg and next.order == @order and next.sleds == @sleds
   }
 
+  // The station takes its food once, from the leg that arrives there.
+  claim if result is some(next) {
+    next.handover == if route.camp_at(@stage() + 1) == route.station { station_food } else { 0 }
+  }
+
   leg = try @route.leg_at(@stage())
   handover = if @stage() + 1 == route.leg_count { station_food } else { 0 }
   Plan { leg, order: @order, sleds: @sleds, handover }
@@ -94,17 +115,23 @@ pub fn Expedition.plan(self) -> Plan? {
 
 pub fn Expedition.hitch(edit self, id: SledId, tractor: Tractor, trip: Trip = :first) {
   require @sleds[id].is_at(@camp())
+  claim @sleds
+    == (old @sleds).with_item_at(id, Sled { ..(old @sleds)[id], place: :hitched(tractor, trip) })
 
   @sleds[id].place = :hitched(tractor, trip)
 }
 
 pub fn Expedition.park(edit self, id: SledId) {
   require @sleds[id].is_at(@camp())
+  claim @sleds
+    == (old @sleds).with_item_at(id, Sled { ..(old @sleds)[id], place: :parked(@camp()) })
 
   @sleds[id].place = :parked(@camp())
 }
 
 pub fn Expedition.move_tractor(edit self, tractor: Tractor, position: Position) {
+  claim @order[position] == tractor and @sleds == old @sleds
+
   @order = tractors.swapped(@order, tractor, position)
 }
 
@@ -113,6 +140,7 @@ pub fn Expedition.unload_drum(edit self, id: SledId) {
   require @sleds[id].is_at(@camp())
   claim succeeds == ((old self).camp() == route.station and (old @sleds)[id].holds(:fuel) > 0)
   claim @unloaded == old @unloaded + if succeeds { 1 } else { 0 }
+  claim every other, was in old @sleds { other == id or @sleds[other] == was }
 
   if @camp() != route.station { fail CantUnload.not_at_station }
   if @sleds[id].cargo is not :fuel { fail CantUnload.not_fuel }
@@ -124,6 +152,11 @@ pub fn Expedition.unload_drum(edit self, id: SledId) {
 // Takes one drum back from the station's tank.
 pub fn Expedition.reload_drum(edit self, id: SledId) {
   require @sleds[id].is_at(@camp())
+  spec sled = (old @sleds)[id]
+  claim succeeds
+    == (@camp() == route.station and old @unloaded > 0 and sled.cargo is :fuel and sled.amount < 80)
+  claim @unloaded == old @unloaded - if succeeds { 1 } else { 0 }
+  claim every other, was in old @sleds { other == id or @sleds[other] == was }
 
   if @camp() != route.station { fail CantUnload.not_at_station }
   if @sleds[id].cargo is not :fuel { fail CantUnload.not_fuel }
@@ -162,6 +195,15 @@ pub fn Expedition.drive(edit self) {
   // What's left behind isn't touched, even in the camp that the convoy leaves.
   claim every id, was in old @sleds { was.is_hitched() or @sleds[id] == was }
 
+  // No sled is lost on the way, and none gains anything.
+  claim if succeeds {
+    every id, was in old @sleds {
+      @sleds[id].cargo == was.cargo
+        and @sleds[id].amount <= was.amount
+        and @sleds[id].place == place_on_arrival(was, @camp())
+    }
+  }
+
   next = @plan() else panic("the convoy isn't home yet")
   if next.refusal() is some(refusal) { fail refusal }
   cost = next.cost()
@@ -173,10 +215,20 @@ pub fn Expedition.drive(edit self) {
 }
 
 // Each tractor's sleds are coupled into one train again, and the hut stays at the station.
+spec fn place_on_arrival(sled: Sled, camp: Camp) -> Place {
+  match sled.place {
+    :parked(_) => sled.place
+    :hitched(_, _) if sled.cargo is :hut and camp == route.station => :parked(camp)
+    :hitched(tractor, _) => :hitched(tractor, :first)
+  }
+}
+
 fn arrive(edit train: [Sled], camp: Camp) {
   claim sleds.total(train, :fuel) == sleds.total(old train, :fuel)
   claim sleds.total(train, :food) == sleds.total(old train, :food)
-  claim every id, was in old train { was.is_hitched() or train[id] == was }
+  claim every id, was in old train {
+    train[id] == Sled { ..was, place: place_on_arrival(was, camp) }
+  }
 
   for id in 0..train.size {
     :hitched(tractor, _) = train[id].place else continue

@@ -61,6 +61,20 @@ pub fn in_reach(sleds: [Sled], camp: Camp, cargo: Cargo) -> Size {
 
 pub spec fn total(sleds: [Sled], cargo: Cargo) -> Int { sleds.sum(sled => sled.holds(cargo)) }
 
+// Each sled that was in reach still is, with the same load unless it's fuel at the station, where
+// the tank can take it or give it. The others are as they were.
+pub spec fn are_rearranged(sleds: [Sled], before: [Sled], camp: Camp) -> Bool {
+  sleds.size == before.size and every id, was in before {
+    if was.is_at(camp) {
+      sleds[id].is_at(camp)
+        and sleds[id].cargo == was.cargo
+        and (sleds[id].amount == was.amount or (camp == route.station and was.cargo is :fuel))
+    } else {
+      sleds[id] == was
+    }
+  }
+}
+
 // Takes `wanted` from the hitched sleds. The emptiest goes first, so that sleds run dry one at a
 // time and can be dropped.
 pub fn draw(edit sleds: [Sled], cargo: Cargo, wanted: Size) {
@@ -75,6 +89,10 @@ pub fn draw(edit sleds: [Sled], cargo: Cargo, wanted: Size) {
 
   claim every id, was in old sleds {
     if was.is_hitched() { sleds[id].place == was.place } else { sleds[id] == was }
+  }
+
+  claim every id, was in old sleds {
+    sleds[id].cargo == was.cargo and sleds[id].amount <= was.amount
   }
 
   for _ in 0..wanted {
