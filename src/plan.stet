@@ -30,6 +30,11 @@ pub fn Plan.burn(self, tractor: Tractor, trip: Trip) -> Size {
 
 // The tractors make their second trips together, so three take no longer than one.
 pub fn Plan.cost(self) -> Cost {
+  // Every tractor's burn is paid for, on both trips, and so is every day.
+  claim result.fuel == Tractor.all.sum(tractor => Trip.all.sum(trip => @burn(tractor, trip)))
+  claim result.days == if @sleds.any(sled => sled.place is :hitched(_, :second)) { 4 } else { 2 }
+  claim result.food == 2 * result.days
+
   fuel = Tractor.all.sum(tractor => @burn(tractor, :first) + @burn(tractor, :second))
   has_second_trip = Tractor.all.any(tractor => @load(tractor, :second) > 0)
   days = if has_second_trip { 2 * days_per_trip } else { days_per_trip }
@@ -39,6 +44,7 @@ pub fn Plan.cost(self) -> Cost {
 // Returns the foremost tractor whose load is over its limit, and on which trip.
 pub fn Plan.overload(self) -> (Tractor, Trip)? {
   claim (result is none) == @is_within_limits()
+  claim if result is some((tractor, trip)) { @load(tractor, trip) > @limit(tractor, trip) }
 
   for tractor in @order {
     if @load(tractor, :first) > @limit(tractor, :first) { return (tractor, :first) }
@@ -58,6 +64,18 @@ pub spec fn Plan.is_within_limits(self) -> Bool {
 // Returns why the convoy can't set out like this, or none if it can.
 pub fn Plan.refusal(self) -> Refusal? {
   claim (result is none) == @is_allowed()
+
+  // The reason that's given is a true one.
+  claim if result is some(reason) {
+    match reason {
+      :overloaded(tractor, trip) => @load(tractor, trip) > @limit(tractor, trip)
+      :hut_left_behind => @leg.heading is :south and sleds.aboard(@sleds, :hut) == 0
+      :hut_taken_home => @leg.heading is :home and sleds.aboard(@sleds, :hut) > 0
+      :short_of_fuel(drums) => drums > 0 and sleds.aboard(@sleds, :fuel) + drums == @cost().fuel
+      :short_of_food(crates) =>
+        crates > 0 and sleds.aboard(@sleds, :food) + crates == @cost().food + @handover
+    }
+  }
 
   if @overload() is some((tractor, trip)) { return :overloaded(tractor, trip) }
 

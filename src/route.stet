@@ -70,6 +70,17 @@ pub fn Route.new(number: RouteNumber) -> Route {
 
 // Returns the leg that's driven at this stage, or none once the convoy is home.
 pub fn Route.leg_at(self, stage: Stage) -> Leg? {
+  claim (result is none) == (stage == last_stage)
+
+  // It's the ground between this camp and the next, crossed the way that the convoy is going.
+  claim if result is some(leg) {
+    (from, to) = (camp_at(stage), camp_at(stage + 1))
+    ground = @legs[min(from, to)]
+    (to - from).abs() == 1
+      and Leg { ..leg, heading: ground.heading } == ground
+      and (leg.heading == ground.heading) == (to > from)
+  }
+
   if stage < leg_count { return @legs[stage] }
   if stage < last_stage { return @legs[camp_at(stage + 1)].reversed() }
   none

@@ -96,3 +96,35 @@ fn drums(km: Distance, weight: Int, going: Effort) -> Int {
 pub proof fn a_trail_never_hurts(leg: Leg, order: Order, leading: Order, trip: Trip) {
   claim limit(leg, order, leading[0], trip) >= limit(leg, leading, leading[0], :first)
 }
+
+// And it burns no more than it would leading, with the same load.
+pub proof fn a_trail_never_costs_fuel(leg: Leg, order: Order, leading: Order, load: u32) {
+  claim burn(leg, order, leading[0], :first, load) <= burn(leg, leading, leading[0], :first, load)
+}
+
+// Nothing is gained by hauling more.
+pub proof fn weight_never_saves_fuel(
+  leg: Leg,
+  order: Order,
+  tractor: Tractor,
+  trip: Trip,
+  lighter: u32,
+  heavier: u32,
+) {
+  require lighter <= heavier
+  claim burn(leg, order, tractor, trip, lighter) <= burn(leg, order, tractor, trip, heavier)
+}
+
+// Whatever the order, a tractor never pulls more than its rating on the way south, and worse snow
+// or a steeper climb never lets it pull more.
+pub proof fn worse_ground_never_helps(
+  leg: Leg,
+  worse: Leg,
+  order: Order,
+  tractor: Tractor,
+  trip: Trip,
+) {
+  require worse.snow.drag >= leg.snow.drag, worse.slope_drag() >= leg.slope_drag()
+  claim limit(worse, order, tractor, trip) <= limit(leg, order, tractor, trip)
+  claim if leg.heading is :south { limit(leg, order, tractor, trip) <= tractor.pull }
+}
