@@ -31,7 +31,7 @@ pub fn Plan.burn(self, tractor: Tractor, trip: Trip) -> Size {
 // The tractors make their second trips together, so three take no longer than one.
 pub fn Plan.cost(self) -> Cost {
   // Every tractor's burn is paid for, on both trips, and so is every day.
-  claim result.fuel == Tractor.all.sum(tractor => Trip.all.sum(trip => @burn(tractor, trip)))
+  claim result.fuel == @fuel_needed() and result.food == @food_needed()
   claim result.days == if @sleds.any(sled => sled.place is :hitched(_, :second)) { 4 } else { 2 }
   claim result.food == 2 * result.days
 
@@ -94,6 +94,19 @@ pub fn Plan.refusal(self) -> Refusal? {
 pub spec fn Plan.is_allowed(self) -> Bool {
   @is_within_limits()
     and (sleds.aboard(@sleds, :hut) > 0) == (@leg.heading is :south)
-    and sleds.aboard(@sleds, :fuel) >= @cost().fuel
-    and sleds.aboard(@sleds, :food) >= @cost().food + @handover
+    and sleds.aboard(@sleds, :fuel) >= @fuel_needed()
+    and sleds.aboard(@sleds, :food) >= @food_needed() + @handover
+}
+
+pub spec fn Plan.fuel_needed(self) -> Int {
+  firsts = @fuel_for(:ox, :first) + @fuel_for(:elk, :first) + @fuel_for(:fox, :first)
+  firsts + @fuel_for(:ox, :second) + @fuel_for(:elk, :second) + @fuel_for(:fox, :second)
+}
+
+pub spec fn Plan.fuel_for(self, tractor: Tractor, trip: Trip) -> Int {
+  tractors.exact_burn(@leg, @order, tractor, trip, @load(tractor, trip))
+}
+
+pub spec fn Plan.food_needed(self) -> Int {
+  if @load(:ox, :second) + @load(:elk, :second) + @load(:fox, :second) > 0 { 8 } else { 4 }
 }

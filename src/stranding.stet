@@ -1,4 +1,6 @@
 // Decides whether the game is lost, by searching every way of hitching up.
+part proofs/stranding
+
 import ./expedition { Expedition }
 import ./plan { Plan }
 import ./route { Camp }
@@ -9,85 +11,212 @@ import ./tractors { Tractor, Trip }
 // it in there, and the fuel sleds empty. In any other camp there's neither.
 data Tank { drums: Size = 0, empty_sleds: Size = 0 }
 
-// Second trips come first, since a crew that's short of fuel can rule them out at once.
 const hauls: [Place; 6] = [
-  :hitched(:ox, :second),
-  :hitched(:elk, :second),
-  :hitched(:fox, :second),
   :hitched(:ox, :first),
   :hitched(:elk, :first),
   :hitched(:fox, :first),
+  :hitched(:ox, :second),
+  :hitched(:elk, :second),
+  :hitched(:fox, :second),
 ]
 
 // Whether no moves in this camp can make the convoy fit to drive the next leg.
 pub fn is_stranded(journey: Expedition) -> Bool {
-  journey.plan() is some(next) and not can_leave(next, journey.camp(), journey.unloaded)
+  claim if result { has_no_way_on(journey) }
+
+  next = journey.plan() else return false
+  can_go = can_leave(next, journey.camp(), journey.unloaded)
+  prove every later: Expedition {
+    if later.is_rearranged_from(journey) and later.plan() is some(way) and way.is_allowed() {
+      is_way_out(way, next, journey.camp(), journey.unloaded)
+    }
+  } by {
+    moves_give_a_way_out(journey, later)
+  }
+
+  not can_go
+}
+
+// However things are moved about in this camp, the next leg is refused.
+pub spec fn has_no_way_on(journey: Expedition) -> Bool {
+  every later: Expedition {
+    if later.is_rearranged_from(journey) and later.plan() is some(way) { not way.is_allowed() }
+  }
 }
 
 fn can_leave(next: Plan, camp: Camp, unloaded: Size = 0) -> Bool {
+  claim every way: Plan {
+    if is_way_out(way, next, camp, unloaded) { result }
+  }
+
   var bare = copy next
-  var useful = List<SledId>()
-  var tank = Tank { drums: if camp == route.station { unloaded } else { 0 } }
-  for id, sled in next.sleds {
-    if not sled.is_at(camp) { continue }
-    bare.sleds[id].place = :parked(camp)
-    is_wanted = sled.cargo is not :hut or bare.leg.heading is :south
-    if camp == route.station and sled.cargo is :fuel {
-      tank.drums += sled.amount
-      tank.empty_sleds += 1
-    } else if is_wanted and sled.amount > 0 {
-      useful.push(id)
+  for edit sled in bare.sleds {
+    if sled.is_hitched() { sled.place = :parked(camp) }
+  }
+
+  useful = useful_sleds(next, camp)
+  tank = tank_at(next.sleds, camp, unloaded)
+  for at, order in tractors.all_orders {
+    invariant every way: Plan {
+      if is_way_out(way, next, camp, unloaded) {
+        every tried in 0..at { way.order != tractors.all_orders[tried] }
+      }
     }
+
+    var trial = Plan { ..bare, order }
+    prove every way: Plan {
+      if is_way_out(way, next, camp, unloaded) and way.order == order {
+        leads_to(trial, useful, 6, tank, goal_for(way, camp))
+      }
+    } by {
+      search_starts_right(next, camp, unloaded, trial, useful, tank, way)
+    }
+
+    if can_complete(edit trial, useful, tank) { return true }
+  }
+
+  false
+}
+
+// The sleds in this camp that could help as they are.
+fn useful_sleds(next: Plan, camp: Camp) -> List<SledId> {
+  claim if next.sleds.size <= sleds.sled_count {
+    is_permutation(result, useful_among(next, camp, next.sleds.size))
+  }
+
+  var useful = List<SledId>()
+  for id, sled in next.sleds {
+    invariant if next.sleds.size <= sleds.sled_count { useful == useful_among(next, camp, id) }
+
+    if is_useful(sled, next.leg.heading, camp) { useful.push(id) }
   }
 
   // Fuel goes last, so that the search can stop as soon as there's enough of it.
   useful.sort_by(id => (next.sleds[id].cargo is :fuel, -next.sleds[id].amount))
-  tractors.all_orders.any(order => {
-    var trial = Plan { ..bare, order }
-    can_complete(edit trial, useful, tank)
-  })
+  useful
+}
+
+fn is_useful(sled: Sled, heading: route.Heading, camp: Camp) -> Bool {
+  is_wanted = sled.cargo is not :hut or heading is :south
+  sled.is_at(camp) and is_wanted and sled.amount > 0 and not can_be_refilled(sled, camp)
+}
+
+fn can_be_refilled(sled: Sled, camp: Camp) -> Bool {
+  camp == route.station and sled.cargo is :fuel and sled.is_at(camp)
+}
+
+fn tank_at(train: [Sled], camp: Camp, unloaded: Size) -> Tank {
+  if camp != route.station { return Tank {} }
+  Tank {
+    drums: unloaded + sleds.in_reach(train, camp, :fuel),
+    empty_sleds: train.count(sled => can_be_refilled(sled, camp)),
+  }
 }
 
 // Whether hitching some of the `undecided` sleds, which are parked, and then some from the tank
 // gives a plan that's allowed.
 fn can_complete(edit trial: Plan, undecided: [SledId], tank: Tank) -> Bool {
-  if trial.refusal() is none { return true }
-  if is_hopeless(trial, undecided, tank) { return false }
-  id = undecided.first() else return can_fuel(edit trial, 0, tank)
-
-  parked = trial.sleds[id].place
-  for trip in Trip.all {
-    for tractor in Tractor.all {
-      trial.sleds[id].place = :hitched(tractor, trip)
-      if can_complete(edit trial, undecided[1..], tank) { return true }
-    }
+  claim every goal: Goal {
+    if leads_to(old trial, undecided, 6, tank, goal) { result }
   }
 
-  trial.sleds[id].place = parked
+  claim result or trial == old trial
+
+  if trial.refusal() is none { return true }
+  if is_hopeless(trial, undecided, tank) { return false }
+  id = undecided.first() else return can_fuel(edit trial, hauls.size, tank)
+
+  parked = trial.sleds[id].place
+  for at, haul in hauls {
+    invariant trial == old trial
+    invariant every goal: Goal {
+      if leads_to(old trial, undecided, 6, tank, goal) {
+        every tried in 0..at { goal.way.sleds[id].place != hauls[tried] }
+      }
+    }
+
+    trial.sleds[id].place = haul
+    prove every goal: Goal {
+      if leads_to(old trial, undecided, 6, tank, goal) and goal.way.sleds[id].place == haul {
+        leads_to(trial, undecided[1..], 6, tank, goal)
+      }
+    } by {
+      hitching_keeps_the_goal(old trial, trial, undecided, tank, goal)
+    }
+
+    if can_complete(edit trial, undecided[1..], tank) { return true }
+    trial.sleds[id].place = parked
+  }
+
+  prove every goal: Goal {
+    if leads_to(trial, undecided, 6, tank, goal) { leads_to(trial, undecided[1..], 6, tank, goal) }
+  } by {
+    leaving_keeps_the_goal(trial, undecided, tank, goal)
+  }
+
   can_complete(edit trial, undecided[1..], tank)
 }
 
-// Whether adding sleds that are filled from the tank, to `hauls[from..]`, gives a plan that's
-// allowed.
-fn can_fuel(edit trial: Plan, from: Size, tank: Tank) -> Bool {
-  if trial.refusal() is none { return true }
-  if from >= hauls.size or tank.empty_sleds == 0 or is_hopeless(trial, [], tank) { return false }
+// Whether adding sleds that are filled from the tank, to `hauls[..open]`, gives a plan that's
+// allowed. It starts from the second trips, which a crew that's short of fuel rules out at once.
+fn can_fuel(edit trial: Plan, open: Size, tank: Tank) -> Bool {
+  claim every goal: Goal {
+    if leads_to(old trial, [], open, tank, goal) { result }
+  }
 
-  for drums in reverse 1..=min(tank.drums, Cargo.fuel.capacity) {
-    trial.sleds.push(Sled { cargo: :fuel, amount: drums, place: hauls[from] })
+  claim result or trial == old trial
+
+  if trial.refusal() is none { return true }
+  prove every goal: Goal {
+    if leads_to(trial, [], open, tank, goal) { open > 0 and tank.empty_sleds > 0 }
+  } by {
+    nothing_to_add_is_allowed(trial, open, tank, goal)
+  }
+
+  if open == 0 or tank.empty_sleds == 0 or is_hopeless(trial, [], tank) { return false }
+
+  most = min(tank.drums, Cargo.fuel.capacity)
+  for drums in reverse 1..most + 1 {
+    invariant trial == old trial
+    invariant every goal: Goal {
+      if leads_to(old trial, [], open, tank, goal) { min(goal.shares[open - 1].drums, 80) < drums }
+    }
+
+    trial.sleds.push(Sled { cargo: :fuel, amount: drums, place: hauls[open - 1] })
     rest = Tank { drums: tank.drums - drums, empty_sleds: tank.empty_sleds - 1 }
 
     // Another sled on the same haul is dead weight unless this one is full.
-    next = if drums == Cargo.fuel.capacity { from } else { from + 1 }
-    if can_fuel(edit trial, next, rest) { return true }
+    still_open = if drums == Cargo.fuel.capacity { open } else { open - 1 }
+    prove every goal: Goal {
+      if leads_to(old trial, [], open, tank, goal)
+          and min(goal.shares[open - 1].drums, 80) == drums {
+        leads_to(trial, [], still_open, rest, after_filling(goal, open - 1))
+      }
+    } by {
+      filling_keeps_the_goal(old trial, trial, open, tank, rest, drums, goal)
+    }
+
+    if can_fuel(edit trial, still_open, rest) { return true }
     _ = trial.sleds.pop()
   }
 
-  can_fuel(edit trial, from + 1, tank)
+  prove every goal: Goal {
+    if leads_to(trial, [], open, tank, goal) { leads_to(trial, [], open - 1, tank, goal) }
+  }
+
+  can_fuel(edit trial, open - 1, tank)
 }
 
 // Another sled never lightens a load or lowers a cost, so these can't be mended by hitching more.
 fn is_hopeless(trial: Plan, undecided: [SledId], tank: Tank) -> Bool {
+  claim every goal: Goal {
+    every open: Size {
+      if leads_to(trial, undecided, open, tank, goal) { not result }
+    }
+  } by {
+    a_goal_gives_hope(trial, undecided, open, tank, goal)
+  }
+
   cost = trial.cost()
   trial.overload() is not none
     or most_aboard(trial, undecided, :fuel) + tank.drums < cost.fuel
@@ -96,5 +225,7 @@ fn is_hopeless(trial: Plan, undecided: [SledId], tank: Tank) -> Bool {
 }
 
 fn most_aboard(trial: Plan, undecided: [SledId], cargo: Cargo) -> Int {
+  claim result == within_reach(trial.sleds, undecided, cargo)
+
   sleds.aboard(trial.sleds, cargo) + undecided.sum(id => trial.sleds[id].holds(cargo))
 }

@@ -79,6 +79,7 @@ pub fn limit(leg: Leg, order: Order, tractor: Tractor, trip: Trip) -> Int {
 pub fn burn(leg: Leg, order: Order, tractor: Tractor, trip: Trip, load: Size) -> Size {
   // Nobody drives for free.
   claim if trip is :first or load > 0 { result > 0 }
+  claim result == exact_burn(leg, order, tractor, trip, load)
 
   hauling = drums(leg.km, tractor.weight + load, effort(leg, order, tractor, trip))
   match trip {
@@ -86,6 +87,14 @@ pub fn burn(leg: Leg, order: Order, tractor: Tractor, trip: Trip, load: Size) ->
     :second if load == 0 => 0
     :second => hauling + drums(leg.km, tractor.weight, effort(leg.reversed(), order, tractor, trip))
   }
+}
+
+// The same rule for claims to use, whose arithmetic can't overflow.
+pub spec fn exact_burn(leg: Leg, order: Order, tractor: Tractor, trip: Trip, load: Int) -> Int {
+  there = leg.km * (tractor.weight + load) * effort(leg, order, tractor, trip)
+  back = leg.km * tractor.weight * effort(leg.reversed(), order, tractor, trip)
+  if trip is :first { return there.ceil_div(175_000) }
+  if load == 0 { 0 } else { there.ceil_div(175_000) + back.ceil_div(175_000) }
 }
 
 fn drums(km: Distance, weight: Int, going: Effort) -> Int {
@@ -108,11 +117,12 @@ pub proof fn weight_never_saves_fuel(
   order: Order,
   tractor: Tractor,
   trip: Trip,
-  lighter: u32,
-  heavier: u32,
+  lighter: Size,
+  heavier: Size,
 ) {
   require lighter <= heavier
-  claim burn(leg, order, tractor, trip, lighter) <= burn(leg, order, tractor, trip, heavier)
+  claim exact_burn(leg, order, tractor, trip, lighter)
+    <= exact_burn(leg, order, tractor, trip, heavier)
 }
 
 // Whatever the order, a tractor never pulls more than its rating on the way south, and worse snow
