@@ -56,13 +56,7 @@ fn can_leave(next: Plan, camp: Camp, unloaded: Size = 0) -> Bool {
 
   useful = useful_sleds(next, camp)
   tank = tank_at(next.sleds, camp, unloaded)
-  for at, order in tractors.all_orders {
-    invariant every way: Plan {
-      if is_way_out(way, next, camp, unloaded) {
-        every tried in 0..at { way.order != tractors.all_orders[tried] }
-      }
-    }
-
+  for order in tractors.all_orders {
     var trial = Plan { ..bare, order }
     prove every way: Plan {
       if is_way_out(way, next, camp, unloaded) and way.order == order {
@@ -86,8 +80,6 @@ fn useful_sleds(next: Plan, camp: Camp) -> List<SledId> {
 
   var useful = List<SledId>()
   for id, sled in next.sleds {
-    invariant if next.sleds.size <= sleds.sled_count { useful == useful_among(next, camp, id) }
-
     if is_useful(sled, next.leg.heading, camp) { useful.push(id) }
   }
 
@@ -177,7 +169,6 @@ fn can_fuel(edit trial: Plan, open: Size, tank: Tank) -> Bool {
 
   most = min(tank.drums, Cargo.fuel.capacity)
   for drums in reverse 1..most + 1 {
-    invariant trial == old trial
     invariant every goal: Goal {
       if leads_to(old trial, [], open, tank, goal) { min(goal.shares[open - 1].drums, 80) < drums }
     }
@@ -198,10 +189,6 @@ fn can_fuel(edit trial: Plan, open: Size, tank: Tank) -> Bool {
 
     if can_fuel(edit trial, still_open, rest) { return true }
     _ = trial.sleds.pop()
-  }
-
-  prove every goal: Goal {
-    if leads_to(trial, [], open, tank, goal) { leads_to(trial, [], open - 1, tank, goal) }
   }
 
   can_fuel(edit trial, open - 1, tank)

@@ -139,9 +139,6 @@ proof fn moves_give_a_way_out(journey: Expedition, later: Expedition) {
   camp = journey.camp()
   if camp == route.station {
     depots_stay_out_of_reach(later.sleds, journey.sleds, journey.sleds.size)
-    prove later.sleds[..later.sleds.size] == later.sleds
-    prove journey.sleds[..journey.sleds.size] == journey.sleds
-    prove sleds.total(later.sleds, :fuel) <= sleds.total(journey.sleds, :fuel) + journey.unloaded
   }
 }
 
@@ -213,7 +210,6 @@ proof fn search_starts_right(
   prove way.sleds[..size] == way.sleds
   prove next.sleds[..size] == next.sleds
   prove is_same_leg(trial, way)
-  prove tank.empty_sleds <= size
   shares_are_sound(next, camp, unloaded, way, size)
   prove next.sleds.sum(sled => refillable(sled, camp))
     == if camp == route.station { sleds.in_reach(next.sleds, camp, :fuel) } else { 0 }
@@ -438,7 +434,6 @@ proof fn haul_is_no_worse(trial: Plan, way: Plan, tractor: Tractor, trip: Trip) 
   claim trial.fuel_for(tractor, trip) <= way.fuel_for(tractor, trip)
 
   load_is_load_on(trial, tractor, trip)
-  load_is_load_on(way, tractor, trip)
   tractors.weight_never_saves_fuel(
     way.leg,
     way.order,
