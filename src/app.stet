@@ -24,6 +24,19 @@ pub type App {
   pub notice: Notice? = none,
   pub dialog: Dialog? = none,
 }
+  // The game is never ended for a crew that could drive on.
+  claim if @is_stranded { stranding.has_no_way_on(@journey) }
+  // The cursor is never on a sled in another camp.
+  claim is_in_camp(@pick, @journey)
+  // Only driving or starting again changes more than where things are in this camp.
+  claim every pub method except [drive, restart, start_next_route] {
+    @journey.is_rearranged_from(old @journey)
+  }
+
+spec fn is_in_camp(pick: Pick, journey: Expedition) -> Bool {
+  :sled(id) = pick else return true
+  journey.sleds.get(id) is some(sled) and sled.is_at(journey.camp())
+}
 
 pub fn App.new(number: RouteNumber) -> App {
   journey = Expedition.new(number)
@@ -40,6 +53,8 @@ pub fn App.start_next_route(edit self) {
 }
 
 pub fn App.sleds_in(self, place: Place) -> List<SledId> {
+  claim every id in result { @journey.sleds[id].place == place }
+
   var found = List<SledId>()
   for id, sled in @journey.sleds {
     if sled.place == place { found.push(id) }
@@ -51,6 +66,10 @@ pub fn App.sleds_in(self, place: Place) -> List<SledId> {
 // All that can be picked, as it's laid out: a row for each train, and then the depot if there's
 // one.
 fn App.rows(self) -> List<List<Pick>> {
+  claim every row in result {
+    every pick in row { is_in_camp(pick, @journey) }
+  }
+
   var rows = @journey.order.map(tractor => {
     train = @sleds_in(:hitched(tractor, :first)) + @sleds_in(:hitched(tractor, :second))
     var row: List<Pick> = [:tractor(tractor)]

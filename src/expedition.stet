@@ -115,6 +115,7 @@ pub fn Expedition.plan(self) -> Plan? {
 
 pub fn Expedition.hitch(edit self, id: SledId, tractor: Tractor, trip: Trip = :first) {
   require @sleds[id].is_at(@camp())
+  proved require @sleds[id].is_at(@camp())
   claim @sleds
     == (old @sleds).with_item_at(id, Sled { ..(old @sleds)[id], place: :hitched(tractor, trip) })
 
@@ -123,6 +124,7 @@ pub fn Expedition.hitch(edit self, id: SledId, tractor: Tractor, trip: Trip = :f
 
 pub fn Expedition.park(edit self, id: SledId) {
   require @sleds[id].is_at(@camp())
+  proved require @sleds[id].is_at(@camp())
   claim @sleds
     == (old @sleds).with_item_at(id, Sled { ..(old @sleds)[id], place: :parked(@camp()) })
 
@@ -138,6 +140,7 @@ pub fn Expedition.move_tractor(edit self, tractor: Tractor, position: Position) 
 // Moves one drum from a sled into the station's tank.
 pub fn Expedition.unload_drum(edit self, id: SledId) {
   require @sleds[id].is_at(@camp())
+  proved require @sleds[id].is_at(@camp())
   claim succeeds == ((old self).camp() == route.station and (old @sleds)[id].holds(:fuel) > 0)
   claim @unloaded == old @unloaded + if succeeds { 1 } else { 0 }
   claim every other, was in old @sleds { other == id or @sleds[other] == was }
@@ -152,6 +155,7 @@ pub fn Expedition.unload_drum(edit self, id: SledId) {
 // Takes one drum back from the station's tank.
 pub fn Expedition.reload_drum(edit self, id: SledId) {
   require @sleds[id].is_at(@camp())
+  proved require @sleds[id].is_at(@camp())
   spec sled = (old @sleds)[id]
   claim succeeds
     == (@camp() == route.station and old @unloaded > 0 and sled.cargo is :fuel and sled.amount < 80)
