@@ -34,6 +34,7 @@ pub fn expect_true_screen(state: App, frame: Frame) {
   if state.notice is none { expect screen[20].trim().starts_with(status(journey, next)) }
   expect screen[21] == ledger(journey)
   expect screen[22] == " ← {way_home(journey, next)}"
+  expect frame.runs()[22].any(run => run.style.color == :red) == screen[22].contains("short")
 }
 
 // Works out what a leg took from what's missing afterward, and not from the plan or the log's

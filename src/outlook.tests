@@ -40,6 +40,17 @@ test "the spare food allows for the station, the way home and this leg's second 
   expect spare_now(journey).food == -16 and spare_now(journey).is_short()
 }
 
+test "the spare fuel is what's left after this leg as it's hitched, and the later ones at best" {
+  var journey = Expedition.new(1)
+  for _ in 0..each(6, 8, 11) { drive_all(edit journey) }
+  for tractor in Tractor.all {
+    journey.move_tractor(tractor, 0)
+    this_leg = (journey.plan() else panic("it isn't home")).cost().fuel
+    later_legs = way_home(journey).burns[..journey.camp() - 1].sum()
+    expect spare_now(journey).fuel == journey.ledger().aboard - this_leg - later_legs
+  }
+}
+
 // Returns the score.
 fn play(number: route.RouteNumber, lays_depots: Bool) -> Int {
   var journey = Expedition.new(number)

@@ -132,6 +132,12 @@ test "dregs on many sleds can be poured together at the station" {
   expect not can_leave(plan_with(last_climb.reversed(), dregs, 12), here)
 }
 
+test "sleds in other camps are no help at the station" {
+  var next = at_station(last_climb, [16, 80], 12)
+  next.sleds[3].place = :parked(5)
+  expect not can_leave(next, route.station)
+}
+
 test "fuel in the tank counts, if there's a sled to put it on" {
   expect can_leave(at_station(last_climb, [0], 12), route.station, unloaded: 300)
   expect not can_leave(at_station(last_climb, [], 12), route.station, unloaded: 300)

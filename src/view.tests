@@ -192,6 +192,7 @@ test "n starts this route again, or the next one" {
   expect screen_after("{driven}n\x1b") == screen_after(driven)
 
   var last = App.new(999)
+  expect type_keys(edit last, "nr").text().contains("Route 999  Day 1")
   expect type_keys(edit last, "nx").text().contains("Route 1  Day 1")
 }
 
@@ -352,4 +353,27 @@ test "the gauge of the heaviest train fits on the screen" {
   var state = App.new(1)
   for id in 0..sleds.sled_count { _ = press_on(edit state, :sled(id), "1t") }
   expect type_keys(edit state, "").text().contains("2nd trip !!!!!!!!!! 1030/588 burns 32")
+}
+
+test "the same crew with no sled to share its fuel with is stranded at the station" {
+  var state = App.new(1), screen = ""
+  left_in_camps: List<List<sleds.SledId>> = [[12], [9], [], [8], [5, 6, 7], []]
+  for leaving in left_in_camps { screen = drive_leg(edit state, leaving) }
+  expect screen.contains("Stranded at Station.") and screen.contains("With 16 drums of fuel and 12")
+}
+
+test "a crew that's stranded at a depot is told of what's in it" {
+  var state = App.new(1)
+  for _ in 0..5 { _ = drive_leg(edit state, leaving: [7, 8, 9]) }
+  _ = drive_leg(edit state, leaving: [10])
+  for id, sled in copy state.journey.sleds {
+    if sled.is_hitched() and sled.cargo is :fuel {
+      _ = press_on(edit state, :sled(id), "U".repeat(8))
+    }
+  }
+
+  _ = type_keys(edit state, "LLL")
+  screen = drive_leg(edit state)
+  expect sleds.parked_at(state.journey.sleds, 5, :food) == 10
+  expect screen.contains("Stranded at Camp 5.") and screen.contains("of fuel and 38 crates")
 }
