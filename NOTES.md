@@ -25,6 +25,8 @@
 - The trail has drifted over by the way home, so the snow is as it was. Slopes help on the way down.
 - Fuel can't be moved from sled to sled, except through the station's tank. Delivered fuel can be
   taken back until the convoy leaves the station.
+- A crew is stranded when it arrives where no moves could make the next leg drivable, counting those
+  through the station's tank. A crew that can make that leg plays on, even if it can't get home.
 - Fuel that's brought home or left in a depot scores nothing.
 - Every route has the same distances, snows and slopes in another order, and its first leg is flat.
 - The estimate of the way home is cautious by about a drum a leg. It supposes the best order, no

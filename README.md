@@ -44,21 +44,37 @@ one. Nothing is saved.
 - A crew that can't make its next leg is stranded, and scores nothing.
 
 ## What's proved
+These hold for every route and every sequence of moves. They stop at the game's state, and say
+nothing of how it's drawn.
 - The fuel aboard, in depots, delivered and burned always adds up to the 720 drums of the start.
 - No leg is driven with a tractor over its limit, on either trip. The load counts every sled behind
   it and all that's on them.
 - A leg takes exactly the fuel and food that were worked out for it beforehand, and no later move
-  changes that record. A leg that's refused changes nothing.
-- No move changes a sled that was left in another camp, and driving takes nothing from a parked one.
-- A tractor's limit behind others is never lower than it would be in front.
+  changes that record. The cost counts every tractor's burn on both trips, and 2 crates a day, over
+  the ground between this camp and the next. The station takes its 24 crates once.
+- A leg is driven if its loads, hut, fuel and food allow it. Otherwise it changes nothing, and the
+  reason for refusing it is a true one.
+- No move changes a sled that was left in another camp, or can even name one, and driving takes
+  nothing from a parked one. No hitched sled is lost on the way.
+- Between legs, a sled stays in its camp and keeps its load, except for fuel that goes through the
+  station's tank. No sled is ever overfilled.
+- Behind others, a tractor's limit is never lower than it would be in front, and its first trip never
+  burns more. More weight never burns less, and worse ground never raises a limit.
+- A crew is only called stranded if no moves in that camp could make the next leg drivable. That
+  includes every way of sharing fuel between sleds through the station's tank.
 
 ## What's only tested
-- The figures themselves: how snow, slope and order set a limit and a burn, and which stretch of the
-  route each leg crosses.
-- The screen and the keys, including that the cost on the screen is the one that's charged.
-- Following never burns more than leading.
-- All 999 routes can be won, by a test player who trusts the estimate of the way home.
-- The crew is only called stranded if no way of hitching could go on. That search is compared with
-  trying every arrangement of a few sleds.
+- The figures themselves: how snow, slope and order set the effort from which a limit and a burn are
+  worked out, and how a route's number sets its ground. The proofs take those as they are.
+- The screen and the keys. Each 80 by 24 screen of a camp, a departure or an ending that the view's
+  tests draw is read back, and its figures are compared with the game's. With random keys on random
+  routes, only `y` in the dialog costs anything, and it takes the fuel, food and days that were shown.
+  Most colors aren't checked.
+- A crew that can't go on is told so. The search is compared with trying every arrangement of a few
+  sleds, and at the station, every way of sharing fuel between two.
+- The estimate of the way home, and that all 999 routes can be won by a test player who trusts it.
+- The emptiest sled is drawn from first.
 
-That a move only names a sled in the convoy's own camp is checked as the game runs.
+## What's checked as the game runs
+A leg is only accepted while there's one to drive and it's allowed, and the cursor is always on
+something that's drawn. A key that broke either would be undone.

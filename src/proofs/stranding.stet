@@ -42,6 +42,7 @@ const no_sled = Sled { cargo: :fuel, amount: 0, place: :parked(0) }
 
 spec fn sled_at(train: [Sled], id: Int) -> Sled { train.get(id) else no_sled }
 
+// What the sleds with these ids add to a haul, placed as they are in `train`.
 spec fn load_to_come(train: [Sled], ids: [SledId], haul: Place) -> Int {
   ids.sum(id => weight_on(sled_at(train, id), haul))
 }
@@ -130,6 +131,7 @@ spec fn cargo_adds_up(train: [Sled], undecided: [SledId], goal: Goal) -> Bool {
   }
 }
 
+// The game's own moves can't make fuel, so they can't hitch more than was in reach.
 proof fn moves_give_a_way_out(journey: Expedition, later: Expedition) {
   require later.is_rearranged_from(journey)
   claim if journey.plan() is some(next) and later.plan() is some(way) and way.is_allowed() {
@@ -152,6 +154,7 @@ proof fn depots_stay_out_of_reach(way: [Sled], before: [Sled], count: Int) {
   if count > 0 { depots_stay_out_of_reach(way, before, count - 1) }
 }
 
+// The useful sleds among the first `count`, before they're sorted.
 spec fn useful_among(next: Plan, camp: Camp, count: Int) -> List<SledId> {
   if count <= 0 or count > min(next.sleds.size, sleds.sled_count) { return [] }
   earlier = useful_among(next, camp, count - 1)
@@ -182,6 +185,7 @@ spec fn shares_of(train: [Sled], camp: Camp) -> List<Share> {
 
 spec fn goal_for(way: Plan, camp: Camp) -> Goal { Goal { way, shares: shares_of(way.sleds, camp) } }
 
+// With everything parked, the trial leads to any way out that has its order.
 proof fn search_starts_right(
   next: Plan,
   camp: Camp,
@@ -341,6 +345,7 @@ proof fn leaving_keeps_the_goal(trial: Plan, undecided: [SledId], tank: Tank, go
   claim leads_to(trial, undecided[1..], 6, tank, goal)
 }
 
+// The goal once one sled has taken as much of this haul's share as it can.
 spec fn after_filling(goal: Goal, at: Int) -> Goal {
   share = goal.shares.get(at) else return goal
   left = Share { drums: max(share.drums - 80, 0), sleds: share.sleds - 1 }
@@ -386,6 +391,7 @@ spec fn within_reach(train: [Sled], undecided: [SledId], cargo: Cargo) -> Int {
   carried(train, cargo) + undecided.sum(id => sled_at(train, id).holds(cargo))
 }
 
+// None of the tests in `is_hopeless` rules out a trial that leads to a goal.
 proof fn a_goal_gives_hope(trial: Plan, undecided: [SledId], open: Int, tank: Tank, goal: Goal) {
   require leads_to(trial, undecided, open, tank, goal)
   claim trial.is_within_limits()
@@ -408,6 +414,7 @@ proof fn a_goal_gives_hope(trial: Plan, undecided: [SledId], open: Int, tank: Ta
   lighter_is_no_worse(trial, goal.way)
 }
 
+// A plan with no load heavier than an allowed plan's is within its limits, and costs no more.
 proof fn lighter_is_no_worse(trial: Plan, way: Plan) {
   require is_same_leg(trial, way), trial.sleds.size <= 2 * sleds.sled_count
   require every at in 0..6 {
