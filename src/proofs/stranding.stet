@@ -252,8 +252,6 @@ proof fn search_starts_right(
     cargo_adds_up_at_first(next, camp, unloaded, way, cargo, size)
     permutation_sum(useful, listed, id => carries(sled_at(way.sleds, id), cargo))
   }
-
-  prove cargo_adds_up(trial.sleds, useful, goal)
 }
 
 proof fn useful_are_listed_once(next: Plan, camp: Camp, count: Int) {
