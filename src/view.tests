@@ -160,6 +160,28 @@ test "the player is warned before delivering the fuel for the way home" {
   expect asked.contains("for good.") and asked.count("fuel short") == 2
 }
 
+test "fuel that's spread over many sleds gets the crew home once the screen says it will" {
+  var state = App.new(179), screen = ""
+  fuel_sleds: List<sleds.SledId> = [1, 2, 3, 4, 5, 6, 7, 8, 9]
+  for _ in 0..route.leg_count {
+    _ = drive_leg(edit state, taking: fuel_sleds.filter(id => state.journey.sleds[id].amount == 0))
+  }
+
+  // Leave 12 drums on each sled, and then take more back, one at a time, until it's enough.
+  _ = press_on(edit state, :tractor(:ox), "3")
+  for id in fuel_sleds { _ = press_on(edit state, :sled(id), "3UUUUUUUU") }
+  for id in fuel_sleds { screen = press_on(edit state, :sled(id), "Lll") }
+  var turn = 0
+  while not screen.contains("fuel to spare") {
+    screen = press_on(edit state, :sled(fuel_sleds[turn % fuel_sleds.size]), "l")
+    turn += 1
+  }
+
+  _ = player.drive(edit state)
+  while not state.is_over() { screen = drive_leg(edit state) }
+  expect screen.contains("The crew is home.")
+}
+
 test "a crew that delivers too much is stranded, and has no score" {
   var state = at_station(), screen = ""
   while state.journey.ledger().aboard > 100 {
