@@ -1,3 +1,4 @@
+import random
 import ./pilot
 
 fn spare_now(journey: Expedition) -> Spare {
@@ -73,4 +74,68 @@ test "every route can be won by trusting the outlook, and depots pay" {
   }
 
   expect gain_from_depots >= 20 * route.route_count
+}
+
+// Drives south, leaving depots at random. Returns false if that loses the game on the way.
+fn wander_south(edit journey: Expedition, edit rng: random.Rng) -> Bool {
+  keeps_empties = rng.below(4) > 0
+  one_in = 1 + rng.below(20)
+  while journey.stage() < route.leg_count {
+    var wanted = List<sleds.SledId>()
+    for id, sled in copy journey.sleds {
+      if not sled.is_hitched() { continue }
+      if sled.amount == 0 and not (keeps_empties and sled.cargo is :fuel) { continue }
+      is_opened = 0 < sled.amount < sled.cargo.capacity
+      is_left = sled.cargo is not :hut and rng.below(if is_opened { one_in } else { 30 }) == 0
+      if not is_left { wanted.push(id) }
+    }
+
+    if not pilot.hitch_up(edit journey, wanted) { return false }
+    journey.drive()
+  }
+
+  true
+}
+
+// Delivers all of the fuel, and then takes drums back, onto any of the sleds, until the outlook is
+// content. Returns false if it never is.
+fn take_just_enough(edit journey: Expedition, edit rng: random.Rng) -> Bool {
+  var fuel_sleds = List<sleds.SledId>()
+  journey.move_tractor(:ox, 2)
+  for id, sled in copy journey.sleds {
+    if not sled.is_hitched() { continue }
+    journey.hitch(id, :ox)
+    if sled.cargo is :fuel { fuel_sleds.push(id) }
+    while journey.sleds[id].holds(:fuel) > 0 { journey.unload_drum(id) }
+  }
+
+  if rng.below(2) == 0 { fuel_sleds.truncate(1 + rng.below(9)) }
+  loop {
+    next = journey.plan() else panic("it's at the station")
+    if next.refusal() is none and not spare(journey, next).is_short() { return true }
+    fuel_sleds.retain(id => journey.sleds[id].amount < Cargo.fuel.capacity)
+    if journey.unloaded == 0 { return false }
+    journey.reload_drum(rng.choice(fuel_sleds) else return false)
+  }
+}
+
+test "a crew that's told that it has enough gets home, wherever its fuel and food are" {
+  set_time_limit(120s)
+  var rng = random.new(each(0..3)), journeys = 0
+  for number in 1..=route.route_count {
+    var journey = Expedition.new(number)
+    if not wander_south(edit journey, edit rng) { continue }
+    if not take_just_enough(edit journey, edit rng) { continue }
+
+    journey.drive()
+    while not journey.is_home() {
+      if not pilot.play_leg(edit journey, lays_depots: false) {
+        panic("the crew is stuck on route {number}, at stage {journey.stage()}")
+      }
+    }
+
+    journeys += 1
+  }
+
+  expect journeys >= 400
 }
