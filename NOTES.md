@@ -14,6 +14,7 @@
 4. What I leave in a depot stays there, untouched, until I come back for it.
 5. Following a packed trail is never harder than breaking it.
 6. Every route can be won, and I'm never told that I'm stranded while I could still drive on.
+7. If I leave the station with nothing shown as short, I can get home.
 
 ## Other rules
 - The convoy can't turn back before the station, and no tractor can be left behind.
@@ -30,5 +31,5 @@
 - Fuel that's brought home or left in a depot scores nothing.
 - Every route has the same distances, snows and slopes in another order, and its first leg is flat.
 - The estimate of the way home is cautious by about a drum a leg. It supposes the best order, no
-  second trips, and that empty sleds are dropped.
+  second trips, and that empty sleds are dropped. It counts the sleds that the fuel is really on.
 - A leg that has been driven can't be undone. In a window under 80 by 24, the game takes no moves.

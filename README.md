@@ -72,7 +72,8 @@ nothing of how it's drawn.
   Most colors aren't checked.
 - A crew that can't go on is told so. The search is compared with trying every arrangement of a few
   sleds, and at the station, every way of sharing fuel between two.
-- The estimate of the way home, and that all 999 routes can be won by a test player who trusts it.
+- The estimate of the way home. A test player who trusts it wins all 999 routes. It also gets home
+  with just enough fuel, spread over its sleds and depots at random.
 - The emptiest sled is drawn from first.
 
 ## What's checked as the game runs

@@ -3,8 +3,8 @@
 // next leg.
 import ./expedition { Expedition }
 import ./plan { Plan }
-import ./route { Leg }
-import ./sleds { Cargo }
+import ./route { Camp, Leg }
+import ./sleds { Amount, Cargo }
 import ./tractors { Tractor }
 
 const food_per_leg = plan.days_per_trip * plan.crates_per_day
@@ -21,10 +21,11 @@ pub fn way_home(journey: Expedition) -> WayHome {
     fuel_on_arrival = max(way.fuel - sleds.parked_at(journey.sleds, camp, :fuel), 0)
     way.food = max(way.food - sleds.parked_at(journey.sleds, camp, :food), 0) + food_per_leg
     leg = journey.route.legs[camp].reversed()
+    fuel_sleds = fuel_sleds_passed(journey, start, camp)
     var burn = 0
     loop {
       // The leg's own fuel is part of its load.
-      needed = least_burn(leg, weight_of(fuel_on_arrival + burn, way.food))
+      needed = least_burn(leg, weight_of(fuel_on_arrival + burn, fuel_sleds, way.food))
       if needed <= burn { break }
       burn = needed
     }
@@ -36,10 +37,31 @@ pub fn way_home(journey: Expedition) -> WayHome {
   way
 }
 
+// The drums on each sled that's hitched now, or is picked up between these camps, fullest first.
+fn fuel_sleds_passed(journey: Expedition, from: Camp, to: Camp) -> List<Amount> {
+  journey.sleds
+    .filter(sled => sled.is_hitched() or (sled.place is :parked(camp) and to < camp < from))
+    .map(sled => sled.holds(:fuel))
+    .filter(drums => drums > 0)
+    .sorted_by(drums => -drums)
+}
+
 // This allows for a full sled of food too many, since a crew seldom carries just what it needs.
-fn weight_of(fuel: Int, food: Int) -> Size {
-  sleds_needed = fuel.ceil_div(Cargo.fuel.capacity) + food.ceil_div(Cargo.food.capacity) + 1
+fn weight_of(fuel: Int, fuel_sleds: [Amount], food: Int) -> Size {
+  sleds_needed = sleds_under(fuel, fuel_sleds) + food.ceil_div(Cargo.food.capacity) + 1
   fuel + food + Cargo.food.capacity + sleds_needed * sleds.empty_weight
+}
+
+// Fuel can't be repacked on the way, and the emptiest sled is drawn from first, so the last drums
+// are on the fullest sleds. Any that the crew lacks are taken to come on full ones.
+fn sleds_under(fuel: Int, fullest_first: [Amount]) -> Int {
+  var left = fuel
+  for count, drums in fullest_first {
+    if left <= 0 { return count }
+    left -= drums
+  }
+
+  fullest_first.size + max(left, 0).ceil_div(Cargo.fuel.capacity)
 }
 
 // The burn of the best order, with the whole load behind the last tractor.
