@@ -219,7 +219,12 @@ test "n starts this route again, or the next one" {
 }
 
 fn quits_after(keys: Str) -> Bool {
-  var state = App.new(1), session = ui.Session.new((80, 24))
+  var state = App.new(1)
+  quits_from(edit state, keys, (80, 24))
+}
+
+fn quits_from(edit state: App, keys: Str, size: (Int, Int)) -> Bool {
+  var session = ui.Session.new(size)
   session.send_keys(keys)
   _ = render(edit session, edit state)
   session.has_quit()
@@ -229,6 +234,17 @@ test "q asks first once the journey is under way" {
   driven = "{lighten_the_ox}\ry"
   expect quits_after("q") and quits_after("{driven}qy")
   expect not quits_after("{driven}q") and not quits_after("{driven}qny")
+}
+
+test "q asks first in a small window too" {
+  var state = App.new(1)
+  _ = type_keys(edit state, "{lighten_the_ox}\ry")
+  before = copy state
+  small = each((79, 24), (80, 23), (30, 6))
+  expect not quits_from(edit state, "q", small)
+  expect type_keys(edit state, "", small).text().contains("Give up this journey?")
+  expect not quits_from(edit state, "n", small) and state == before
+  expect quits_from(edit state, "qy", small)
 }
 
 // Random keys seldom make Enter and y in a row, so that's a step of its own.
