@@ -1,4 +1,5 @@
 import random
+import ./app
 import ./audit
 import ./player {
   at_station, down, drive_leg, full_fuel_sled, left, play_leg, prepare_leg, press_on, render, right,
@@ -245,6 +246,26 @@ test "q asks first in a small window too" {
   expect type_keys(edit state, "", small).text().contains("Give up this journey?")
   expect not quits_from(edit state, "n", small) and state == before
   expect quits_from(edit state, "qy", small)
+}
+
+test "no key gives up a journey unless the screen is asking whether to, on any page at any size" {
+  var start = App.new(1)
+  for _ in 0..each(1, 6, 11) { _ = play_leg(edit start) }
+  prepare_leg(edit start)
+  start.dialog = if each(false, true) { each(app.Dialog.all) } else { none }
+  size = each((80, 24), (131, 41), (79, 24), (80, 23), (30, 6))
+
+  var survey = ui.Session.new(size)
+  shown = render(edit survey, edit start).text()
+  is_asking = shown.contains("Give up this journey?") or shown.contains("Start again from")
+  for event in survey.active_events() {
+    var state = copy start, session = ui.Session.new(size)
+    _ = render(edit session, edit state)
+    session.send_event(event)
+    _ = render(edit session, edit state)
+    is_given_up = session.has_quit() or state.journey.stage() < start.journey.stage()
+    expect is_asking or not is_given_up
+  }
 }
 
 // Random keys seldom make Enter and y in a row, so that's a step of its own.
