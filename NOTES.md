@@ -33,3 +33,4 @@
 - The estimate of the way home is cautious by about a drum a leg. It supposes the best order, no
   second trips, and that empty sleds are dropped. It counts the sleds that the fuel is really on.
 - A leg that has been driven can't be undone. In a window under 80 by 24, the game takes no moves.
+- Once a leg has been driven, `q` asks before giving up the journey, in any window. Ctrl-C doesn't ask.

@@ -24,7 +24,8 @@ pub fn show(edit state: App) {
     // A screen that's cut off could hide a leg's cost, so the game waits for a larger one.
     if columns < columns_needed or rows < rows_needed {
       ui.text("Make the window at least {columns_needed} by {rows_needed}, or press q to quit.")
-      if ui.is_pressed(:char('q')) { ui.quit() }
+      if ui.is_pressed(:char('q')) { ask_to_quit(edit state) }
+      if state.dialog == :quit { quit_dialog(edit state) }
     } else {
       margin = ((columns - columns_needed) / 2, (rows - rows_needed) / 2)
       ui.column(height: :fill, padding: margin, () => game(edit state))
