@@ -70,6 +70,7 @@ nothing of how it's drawn.
   tests draw is read back, and its figures are compared with the game's. With random keys on random
   routes, only `y` in the dialog costs anything, and it takes the fuel, food and days that were shown.
   Most colors aren't checked.
+- A journey that's under way isn't given up without a question, except by Ctrl-C.
 - A crew that can't go on is told so. The search is compared with trying every arrangement of a few
   sleds, and at the station, every way of sharing fuel between two.
 - The estimate of the way home. A test player who trusts it wins all 999 routes. It also gets home
@@ -77,5 +78,6 @@ nothing of how it's drawn.
 - The emptiest sled is drawn from first.
 
 ## What's checked as the game runs
-A leg is only accepted while there's one to drive and it's allowed, and the cursor is always on
-something that's drawn. A key that broke either would be undone.
+A leg is only accepted while there's one to drive and it's allowed. An arrow key checks that the
+cursor is on something that it can step from. A key that fails either check changes nothing, and the
+screen says that a bug stopped it.
