@@ -6,6 +6,9 @@
 - **Are the hut and the food cargo for the station, or the crew's own?** Here they're both. The crew
   lives in the hut on the way south and leaves it at the station, and it eats from the same sleds
   that carry the station's food.
+- **Should scores on different routes be comparable?** Here every route has the same verdicts, and
+  200 is called a good game, but the order of the ground matters. The test player scores from 153 to
+  234, and under 200 on about a third of the routes. Each route could have a par of its own.
 
 ## Rules that must always hold
 1. Every drum of fuel is aboard, in a depot, delivered or burned. None appears, and none vanishes.
