@@ -1,39 +1,47 @@
 # Notes
 
 ## Open questions
-- **Does fuel count if the crew doesn't get home?** The spec only says that the score is the fuel
-  delivered. Here a stranded crew scores nothing, since otherwise nobody would lay a depot.
-- **Are the hut and the food cargo for the station, or the crew's own?** Here they're both. The crew
-  lives in the hut on the way south and leaves it at the station, and it eats from the same sleds
-  that carry the station's food.
-- **Should scores on different routes be comparable?** Here every route has the same verdicts, and
-  200 is called a good game, but the order of the ground matters. The test player scores from 153 to
-  234, and under 200 on about a third of the routes. Each route could have a par of its own.
+None.
 
 ## Rules that must always hold
 1. Every drum of fuel is aboard, in a depot, delivered or burned. None appears, and none vanishes.
-2. No tractor pulls more than its limit for that snow and slope, on either trip.
-3. A leg costs what I was shown before I committed, and that cost never changes afterward.
+2. No tractor pulls more than its limit for that snow, slope and weather, on either trip.
+3. A leg or a wait costs exactly what I was shown before I committed, and that cost never changes afterward.
 4. What I leave in a depot stays there, untouched, until I come back for it.
 5. Following a packed trail is never harder than breaking it.
-6. Every route can be won, and I'm never told that I'm stranded while I could still drive on.
-7. If I leave the station with nothing shown as short, I can get home.
+6. Every route can be won knowing only the forecast, and I'm never told that I'm stranded while I
+   could still drive on or wait.
+7. If I leave the station with nothing short by the cautious margins, I can get home whatever the
+   weather.
+8. The forecast is never wrong, and nothing on the screen gives away the weather beyond it.
 
 ## Other rules
 - The convoy can't turn back before the station, and no tractor can be left behind.
-- A leg's fuel and food come from hitched sleds only, the emptiest first. Loads are weighed at the
-  start of the leg, and each tractor's burn is rounded up to whole drums.
+- The fuel and food for a leg or a wait come from hitched sleds only, the emptiest first. Loads are
+  weighed at the start of the leg, and each tractor's burn is rounded up to whole drums.
 - A leg takes 2 days, or 4 if any tractor makes a second trip. The crew eats 2 crates a day.
 - A second trip runs on the trail that all three tractors have packed, and pays for the empty drive
   back too. There's no third trip. On arrival, each tractor's sleds form one train again.
+- A leg's days begin with today. If any of them has a storm, both trips and the empty drive back are
+  stormy. A storm leaves nothing behind.
+- A wait's fuel counts as burned. It leaves the depots, the station's tank and the hitching as they
+  are, and overloads and an unhitched hut don't matter to it.
+- A wait is refused if there's no storm today or in the next three days, or else if the hitched
+  sleds hold too little fuel, or else too little food.
 - The trail has drifted over by the way home, so the snow is as it was. Slopes help on the way down.
 - Fuel can't be moved from sled to sled, except through the station's tank. Delivered fuel can be
   taken back until the convoy leaves the station.
-- A crew is stranded when it arrives where no moves could make the next leg drivable, counting those
-  through the station's tank. A crew that can make that leg plays on, even if it can't get home.
+- A crew is stranded when no moves in its camp, counting the station's tank, would let it either
+  drive or wait. That's decided after every leg and every wait. A crew that can do either plays on,
+  even if it can't get home, and one that can only wait is told so.
+- The crew eats from the same sleds that carry the station's 24 crates.
 - Fuel that's brought home or left in a depot scores nothing.
 - Every route has the same distances, snows and slopes in another order, and its first leg is flat.
-- The estimate of the way home is cautious by about a drum a leg. It supposes the best order, no
-  second trips, and that empty sleds are dropped. It counts the sleds that the fuel is really on.
-- A leg that has been driven can't be undone. In a window under 80 by 24, the game takes no moves.
+- The estimate of the way home supposes no waiting, and takes the next leg as it's hitched. It takes
+  each later leg on the days when it would then be driven, as stormy unless the forecast shows all of
+  them calm. For those it supposes the best order, no second trips, and that empty sleds are dropped,
+  and it allows about a drum a leg extra. It counts the sleds that the fuel is really on.
+- The ending marks the stormy legs, and totals any waiting. The top three verdicts begin at 130, 170
+  and 200.
+- A leg or a wait can't be undone. In a window under 80 by 24, the game takes no moves.
 - Once a leg has been driven, `q` asks before giving up the journey, in any window. Ctrl-C doesn't ask.
