@@ -10,6 +10,7 @@ import ./outlook
 import ./plan { Cost, Plan }
 import ./sleds { Cargo, Place, Sled }
 import ./tractors { Tractor, Trip }
+import ./weather
 import ./words
 
 const camp_names = ["Coast", "Camp 1", "Camp 2", "Camp 3", "Camp 4", "Camp 5", "Station"]
@@ -22,7 +23,9 @@ pub fn expect_true_screen(state: App, frame: Frame) {
   screen = rows_of(frame)
   if state.dialog == :departure { return expect_true_departure(journey, screen) }
   if state.dialog is not none { return }
-  expect screen[0] == " SLED TRAINS SOUTH  Route {journey.route.number}  Day {day(journey)}"
+  expect screen[0]
+    == " SLED TRAINS SOUTH  Route {journey.route.number}  Day {day(journey)}"
+      + if state.is_over() { "" } else { forecast(journey) }
   expect_true_chart(journey, frame)
   if state.is_over() { return expect_true_ending(journey, screen) }
 
@@ -215,6 +218,19 @@ fn status(journey: Expedition, next: Plan) -> Text {
     :short_of_fuel(missing) => "The hitched sleds are {drums(missing)} of fuel short."
     :short_of_food(missing) => "The hitched sleds are {crates(missing)} of food short."
   }
+}
+
+// What a day really brings, which is what a crew sees out of the window on that day.
+fn is_storm_on(journey: Expedition, date: Int) -> Bool {
+  weather.forecast(journey.route.number, date)[0] is :storm
+}
+
+fn forecast(journey: Expedition) -> Text {
+  days = List.filled_by(6, ahead => {
+    if is_storm_on(journey, day(journey) + ahead) { "STORM" } else { "calm" }
+  })
+
+  ": {days[0]}, then {days[1..].join(" ")}"
 }
 
 fn cost(next: Plan) -> Text {

@@ -3,6 +3,7 @@ import ./plan { Cost, Plan }
 import ./route { Camp, Route, RouteNumber, Stage }
 import ./sleds { Place, Sled, SledId }
 import ./tractors { Order, Position, Tractor, Trip }
+import ./weather { Day, Forecast }
 
 pub const starting_fuel = 720
 
@@ -79,6 +80,10 @@ pub fn Expedition.stage(self) -> Stage { @log.size }
 pub fn Expedition.camp(self) -> Camp { route.camp_at(@stage()) }
 
 pub fn Expedition.is_home(self) -> Bool { @stage() == route.last_stage }
+
+pub fn Expedition.day(self) -> Day { 1 + @log.sum(cost => cost.days) }
+
+pub fn Expedition.forecast(self) -> Forecast { weather.forecast(@route.number, @day()) }
 
 pub fn Expedition.ledger(self) -> Ledger {
   claim result.aboard + result.in_depots + result.delivered + result.burned == starting_fuel

@@ -8,6 +8,7 @@ pub const faint = Style { dim: true }
 pub const ice = Style { color: :cyan }
 pub const fuel = Style { color: :yellow }
 pub const food = Style { color: :green }
+pub const storm = Style { color: :magenta, bold: true }
 pub const good = Style { color: :green }
 pub const bad = Style { color: :red, bold: true }
 
@@ -16,7 +17,7 @@ pub fn centered(edit frame: Frame, column: Int, row: Int, text: Str, style: Styl
 }
 
 // Draws these pieces side by side.
-pub fn line(edit frame: Frame, column: Int, row: Int, pieces: [(Str, Style)]) {
+pub fn line(edit frame: Frame, column: Int, row: Int, pieces: [(Text, Style)]) {
   var at = column
   for (text, style) in pieces {
     frame.put(at, row, text, style)

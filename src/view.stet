@@ -1,7 +1,7 @@
 // What the screen shows, and what each key does. A view runs again after every key, so it only
 // changes the state inside a handler.
 import extra/term_ui as ui
-import extra/tui { Frame }
+import extra/tui { Frame, Style }
 import ./app { App }
 import ./chart
 import ./expedition { Expedition }
@@ -50,7 +50,7 @@ fn game(edit state: App) {
     false
   })
 
-  ui.canvas(height: :fixed(1), (edit frame) => draw_title(edit frame, state.journey))
+  ui.canvas(height: :fixed(1), (edit frame) => draw_title(edit frame, state))
   ui.canvas(height: :fixed(chart.height), (edit frame) => chart.draw(edit frame, state.journey))
   if state.is_over() {
     ending(edit state)
@@ -178,12 +178,32 @@ fn way_home(journey: Expedition, next: Plan, prefix: Str) {
   ui.label("{prefix}{words.way_home(outlook.way_home(journey), spare)}", style: style)
 }
 
-fn draw_title(edit frame: Frame, journey: Expedition) {
-  paint.line(edit frame, 1, 0, [
+// In a camp, the forecast follows the day, as in "Day 9: calm, then calm calm STORM calm calm".
+fn draw_title(edit frame: Frame, state: App) {
+  journey = state.journey
+  var pieces: List<(Text, Style)> = [
     ("SLED TRAINS SOUTH", paint.strong),
     ("  Route {journey.route.number}", paint.plain),
-    ("  Day {1 + journey.log.sum(cost => cost.days)}", paint.plain),
-  ])
+    ("  Day {journey.day()}", paint.plain),
+  ]
+
+  if not state.is_over() {
+    for ahead, sky in journey.forecast() {
+      pieces.push(
+        (
+          match ahead {
+            0 => ": "
+            1 => ", then "
+            else => " "
+          },
+          paint.plain,
+        )
+      )
+      pieces.push(if sky is :storm { ("STORM", paint.storm) } else { ("calm", paint.plain) })
+    }
+  }
+
+  paint.line(edit frame, 1, 0, pieces)
 }
 
 fn draw_quote(edit frame: Frame, journey: Expedition, next: Plan) {

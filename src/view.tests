@@ -23,6 +23,12 @@ test "the screen shows the route, the trains and the fuel" {
   expect screen.contains("720 aboard, 0 in depots, 0 delivered, 0 burned")
 }
 
+test "the forecast is in words, and moves on with the days" {
+  expect screen_after("").contains("Route 1  Day 1: calm, then calm calm calm calm STORM\n")
+  expect screen_after("{lighten_the_ox}\ry")
+    .contains("Day 5: calm, then STORM STORM STORM calm calm\n")
+}
+
 test "the arrows move the cursor, which wraps around" {
   expect picked_after("") == "1 Ox"
     and picked_after(down) == "2 Elk"

@@ -1,0 +1,38 @@
+// Each route's weather. The rest of the game only ever sees it as a forecast.
+import arrays
+import random
+import ./route { RouteNumber }
+
+// A storm's drag is added to the snow's.
+pub table Sky | drag: Int {
+  calm        | 0
+  storm       | 60
+}
+
+// The convoy leaves the coast on day 1.
+pub type Day = Int where it >= 1
+
+// Today comes first.
+pub type Forecast = [Sky; forecast_days]
+pub const forecast_days = 6
+
+// The ground is drawn from stream 0 of the same seed.
+const weather_stream = 1
+
+// Calm spells and storms take turns without end.
+fn sky_on(number: RouteNumber, day: Day) -> Sky {
+  var rng = random.stream(number, weather_stream), days_left = Int(day)
+  loop {
+    days_left -= rng.between(4, 8)
+    if days_left <= 0 { return :calm }
+    days_left -= rng.between(1, 3)
+    if days_left <= 0 { return :storm }
+  }
+}
+
+pub fn forecast(number: RouteNumber, today: Day) -> Forecast {
+  // It's never wrong.
+  claim every ahead in 0..6 { result[ahead] == sky_on(number, today + ahead) }
+
+  arrays.map([0, 1, 2, 3, 4, 5], ahead => sky_on(number, today + ahead))
+}
