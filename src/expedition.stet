@@ -196,7 +196,7 @@ pub fn Expedition.drive(edit self) {
     every tractor: Tractor {
       every trip: Trip {
         sleds.load(old @sleds, tractor, trip)
-          <= tractors.limit(shown.leg, old @order, tractor, trip)
+          <= tractors.limit(shown.leg, shown.sky(), old @order, tractor, trip)
       }
     }
   }

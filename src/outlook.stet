@@ -67,7 +67,7 @@ fn sleds_under(fuel: Int, fullest_first: [Amount]) -> Int {
 // The burn of the best order, with the whole load behind the last tractor.
 fn least_burn(leg: Leg, load: Size) -> Int {
   burns = tractors.all_orders.map(order => Tractor.all.sum(tractor => {
-    tractors.burn(leg, order, tractor, :first, if tractor == order[2] { load } else { 0 })
+    tractors.burn(leg, :calm, order, tractor, :first, if tractor == order[2] { load } else { 0 })
   }))
 
   burns.min() else panic("there are six orders")

@@ -2,14 +2,21 @@
 import ./route { Leg }
 import ./sleds { Sled }
 import ./tractors { Order, Tractor, Trip }
+import ./weather { Forecast, Sky }
 
 pub const days_per_trip = 2
 pub const crates_per_day = 2
 
 // `handover` is the food that has to be left over for the station at the end of this leg.
-pub data Plan { leg: Leg, order: Order, sleds: List<Sled>, handover: Size = 0 }
+pub data Plan {
+  leg: Leg,
+  order: Order,
+  sleds: List<Sled>,
+  handover: Size = 0,
+  forecast: Forecast = weather.all_calm,
+}
 
-pub data Cost { fuel: Size, food: Size, days: Size }
+pub data Cost { fuel: Size, food: Size, days: Size, is_stormy: Bool = false }
 
 pub type Refusal =
   | overloaded(Tractor, Trip)
@@ -20,25 +27,36 @@ pub type Refusal =
 
 pub fn Plan.load(self, tractor: Tractor, trip: Trip) -> Size { sleds.load(@sleds, tractor, trip) }
 
+// The tractors make their second trips together, so three take no longer than one.
+fn Plan.days(self) -> Size {
+  has_second_trip = @sleds.any(sled => sled.place is :hitched(_, :second))
+  if has_second_trip { 2 * days_per_trip } else { days_per_trip }
+}
+
+// A storm on any of its days makes the whole leg stormy, so a second trip can run it into one.
+pub fn Plan.sky(self) -> Sky {
+  if @forecast[..@days()].has(:storm) { :storm } else { :calm }
+}
+
 pub fn Plan.limit(self, tractor: Tractor, trip: Trip) -> Int {
-  tractors.limit(@leg, @order, tractor, trip)
+  tractors.limit(@leg, @sky(), @order, tractor, trip)
 }
 
 pub fn Plan.burn(self, tractor: Tractor, trip: Trip) -> Size {
-  tractors.burn(@leg, @order, tractor, trip, @load(tractor, trip))
+  tractors.burn(@leg, @sky(), @order, tractor, trip, @load(tractor, trip))
 }
 
-// The tractors make their second trips together, so three take no longer than one.
 pub fn Plan.cost(self) -> Cost {
   // Every tractor's burn is paid for, on both trips, and so is every day.
   claim result.fuel == @fuel_needed() and result.food == @food_needed()
   claim result.days == if @sleds.any(sled => sled.place is :hitched(_, :second)) { 4 } else { 2 }
   claim result.food == 2 * result.days
+  claim result.is_stormy == (@sky() is :storm)
+  claim result.is_stormy == any day in 0..result.days { @forecast[day] is :storm }
 
   fuel = Tractor.all.sum(tractor => @burn(tractor, :first) + @burn(tractor, :second))
-  has_second_trip = Tractor.all.any(tractor => @load(tractor, :second) > 0)
-  days = if has_second_trip { 2 * days_per_trip } else { days_per_trip }
-  Cost { fuel, food: days * crates_per_day, days }
+  days = @days()
+  Cost { fuel, food: days * crates_per_day, days, is_stormy: @sky() is :storm }
 }
 
 // Returns the foremost tractor whose load is over its limit, and on which trip.
@@ -104,7 +122,7 @@ pub spec fn Plan.fuel_needed(self) -> Int {
 }
 
 pub spec fn Plan.fuel_for(self, tractor: Tractor, trip: Trip) -> Int {
-  tractors.exact_burn(@leg, @order, tractor, trip, @load(tractor, trip))
+  tractors.exact_burn(@leg, @sky(), @order, tractor, trip, @load(tractor, trip))
 }
 
 pub spec fn Plan.food_needed(self) -> Int {

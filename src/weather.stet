@@ -15,6 +15,7 @@ pub type Day = Int where it >= 1
 // Today comes first.
 pub type Forecast = [Sky; forecast_days]
 pub const forecast_days = 6
+pub const all_calm: Forecast = [:calm; forecast_days]
 
 // The ground is drawn from stream 0 of the same seed.
 const weather_stream = 1

@@ -441,6 +441,7 @@ proof fn haul_is_no_worse(trial: Plan, way: Plan, tractor: Tractor, trip: Trip) 
   load_is_load_on(trial, tractor, trip)
   tractors.weight_never_saves_fuel(
     way.leg,
+    way.sky(),
     way.order,
     tractor,
     trip,
