@@ -10,6 +10,31 @@ fn light_convoy(stage: Stage) -> Expedition {
   journey
 }
 
+// A convoy that has come to this stage by this day, with just these sleds. The first leg is charged
+// with all the days, and with the fuel that's missing.
+pub fn staged(
+  ground: Route,
+  stage: Stage,
+  day: Day,
+  train: [Sled],
+  unloaded: Size = 0,
+) -> Expedition {
+  var all_sleds = copy train
+  all_sleds.grow_to(sleds.sled_count, Sled { cargo: :food, amount: 0, place: :parked(route.coast) })
+  var log = List.filled(stage, Cost { fuel: 0, food: 0, days: 0 })
+  log[0].days = day - 1
+  log[0].fuel = starting_fuel - unloaded - train.sum(sled => sled.holds(:fuel))
+  Expedition { route: ground, order: tractors.heaviest_first, sleds: all_sleds, log, unloaded }
+}
+
+pub fn fuel_sled(amount: sleds.Amount, place: Place = :hitched(:fox, :first)) -> Sled {
+  Sled { cargo: :fuel, amount, place }
+}
+
+pub fn food_sled(amount: sleds.Amount, place: Place = :hitched(:fox, :first)) -> Sled {
+  Sled { cargo: :food, amount, place }
+}
+
 test "all the fuel starts aboard" {
   expect Expedition.new(1).ledger() == Ledger { aboard: 720, in_depots: 0, delivered: 0, burned: 0 }
 }

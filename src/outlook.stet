@@ -1,11 +1,12 @@
 // Looks ahead to the way home, so that the player can tell how much to leave in depots and how much
-// to deliver. These are cautious estimates for a well-ordered convoy, unlike the exact cost of the
-// next leg.
+// to deliver. The next leg is taken as it's hitched, and the later ones are cautious estimates for
+// a well-ordered convoy that doesn't wait.
 import ./expedition { Expedition }
 import ./plan { Plan }
 import ./route { Camp, Leg }
 import ./sleds { Amount, Cargo }
 import ./tractors { Tractor }
+import ./weather { Sky }
 
 const food_per_leg = plan.days_per_trip * plan.crates_per_day
 
@@ -13,21 +14,24 @@ const food_per_leg = plan.days_per_trip * plan.crates_per_day
 // later camp, given the depots. `burns[camp]` is the fuel for the leg that comes back to that camp.
 pub data WayHome { fuel: Int = 0, food: Int = 0, burns: List<Int> = [] }
 
-// Works back from the coast, since fuel for a later leg is weight on an earlier one.
-pub fn way_home(journey: Expedition) -> WayHome {
+// Works back from the coast, since fuel for a later leg is weight on an earlier one. Days beyond
+// the forecast are taken to be `unseen`, so the figures are only a promise if that's a storm.
+pub fn way_home(journey: Expedition, unseen: Sky = :storm) -> WayHome {
+  next = journey.plan() else return WayHome {}
+  (next_cost, forecast) = (next.cost(), journey.forecast())
   start = route.camp_at(max(journey.stage(), route.leg_count))
   var way = WayHome {}
   for camp in route.coast..start {
     fuel_on_arrival = max(way.fuel - sleds.parked_at(journey.sleds, camp, :fuel), 0)
     way.food = max(way.food - sleds.parked_at(journey.sleds, camp, :food), 0) + food_per_leg
-    leg = journey.route.legs[camp].reversed()
-    fuel_sleds = fuel_sleds_passed(journey, start, camp)
-    var burn = 0
-    loop {
-      // The leg's own fuel is part of its load.
-      needed = least_burn(leg, weight_of(fuel_on_arrival + burn, fuel_sleds, way.food))
-      if needed <= burn { break }
-      burn = needed
+    legs_before = route.last_stage - 1 - camp - journey.stage()
+    burn = if legs_before == 0 {
+      next_cost.fuel
+    } else {
+      days_before = next_cost.days + (legs_before - 1) * plan.days_per_trip
+      sky = weather.sky_over(forecast, days_before, plan.days_per_trip, unseen)
+      leg = journey.route.legs[camp].reversed()
+      later_burn(leg, sky, fuel_on_arrival, fuel_sleds_passed(journey, start, camp), way.food)
     }
 
     way.fuel = fuel_on_arrival + burn
@@ -35,6 +39,16 @@ pub fn way_home(journey: Expedition) -> WayHome {
   }
 
   way
+}
+
+// The leg's own fuel is part of its load.
+fn later_burn(leg: Leg, sky: Sky, fuel_on_arrival: Int, fuel_sleds: [Amount], food: Int) -> Int {
+  var burn = 0
+  loop {
+    needed = least_burn(leg, sky, weight_of(fuel_on_arrival + burn, fuel_sleds, food))
+    if needed <= burn { return burn }
+    burn = needed
+  }
 }
 
 // The drums on each sled that's hitched now, or is picked up between these camps, fullest first.
@@ -65,9 +79,9 @@ fn sleds_under(fuel: Int, fullest_first: [Amount]) -> Int {
 }
 
 // The burn of the best order, with the whole load behind the last tractor.
-fn least_burn(leg: Leg, load: Size) -> Int {
+fn least_burn(leg: Leg, sky: Sky, load: Size) -> Int {
   burns = tractors.all_orders.map(order => Tractor.all.sum(tractor => {
-    tractors.burn(leg, :calm, order, tractor, :first, if tractor == order[2] { load } else { 0 })
+    tractors.burn(leg, sky, order, tractor, :first, if tractor == order[2] { load } else { 0 })
   }))
 
   burns.min() else panic("there are six orders")
@@ -80,8 +94,8 @@ pub data Spare { fuel: Int?, food: Int }
 pub fn Spare.is_short(self) -> Bool { @food < 0 or (@fuel is some(drums) and drums < 0) }
 
 // Takes the next leg as it's hitched, and supposes that no later one needs a second trip.
-pub fn spare(journey: Expedition, next: Plan) -> Spare {
-  way = way_home(journey)
+pub fn spare(journey: Expedition, next: Plan, unseen: Sky = :storm) -> Spare {
+  way = way_home(journey, unseen)
   second_trip_food = next.cost().food - food_per_leg
   food = sleds.aboard(journey.sleds, :food) - way.food - second_trip_food
   match next.leg.heading {
@@ -89,10 +103,6 @@ pub fn spare(journey: Expedition, next: Plan) -> Spare {
       legs_left = route.leg_count - journey.stage()
       Spare { fuel: none, food: food - legs_left * food_per_leg - expedition.station_food }
     }
-    :home => {
-      usual_burn = way.burns.last() else panic("there's a leg to drive")
-      fuel = sleds.aboard(journey.sleds, :fuel) - way.fuel - (next.cost().fuel - usual_burn)
-      Spare { fuel, food }
-    }
+    :home => Spare { fuel: sleds.aboard(journey.sleds, :fuel) - way.fuel, food }
   }
 }

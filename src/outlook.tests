@@ -1,4 +1,5 @@
 import random
+import ./expedition { food_sled, fuel_sled }
 import ./pilot
 
 fn spare_now(journey: Expedition) -> Spare {
@@ -52,6 +53,72 @@ test "the spare fuel is what's left after this leg as it's hitched, and the late
   }
 }
 
+// At the station on day 15, on route 1's ground, with this weather from today on.
+pub fn at_station_on_day_15(pattern: Str) -> Expedition {
+  ground = route.Route { ..route.Route.new(1), number: weather.routes_with(15, pattern)[0] }
+  train = [fuel_sled(80), fuel_sled(80), food_sled(30)]
+  expedition.staged(ground, route.leg_count, 15, train)
+}
+
+// An S for each leg home that's counted as stormy, and a dot for each calm one, in driving order.
+fn counted_skies(journey: Expedition, unseen: Sky) -> Text {
+  next = journey.plan() else panic("it's home")
+  burns = way_home(journey, unseen).burns
+  var skies = List<Text>()
+  for camp, burn in burns {
+    (leg, food) = (journey.route.legs[camp].reversed(), 4 * (camp + 1))
+    fuel_sleds = fuel_sleds_passed(journey, burns.size, camp)
+    (calm, stormy) = if leg == next.leg {
+      (
+        Plan { ..next, forecast: weather.all_calm }.cost().fuel,
+        Plan { ..next, forecast: [:storm; 6] }.cost().fuel,
+      )
+    } else {
+      (
+        later_burn(leg, :calm, burns[..camp].sum(), fuel_sleds, food),
+        later_burn(leg, :storm, burns[..camp].sum(), fuel_sleds, food),
+      )
+    }
+
+    expect calm < stormy and (burn == calm or burn == stormy)
+    skies.push(if burn == stormy { "S" } else { "." })
+  }
+
+  skies.reversed().join("")
+}
+
+test "a leg counts as stormy unless the forecast shows all of its days calm" {
+  var journey = at_station_on_day_15(each("......S", "........"))
+  expect counted_skies(journey, :storm) == "...SSS" and counted_skies(journey, :calm) == "......"
+  journey.hitch(0, :fox, :second)
+  expect counted_skies(journey, :storm) == "..SSSS" and counted_skies(journey, :calm) == "......"
+}
+
+test "a storm in the forecast counts against the leg on its day, even for a gambler" {
+  var journey = at_station_on_day_15("....S.")
+  expect counted_skies(journey, :storm) == "..SSSS" and counted_skies(journey, :calm) == "..S..."
+  journey.hitch(0, :fox, :second)
+  expect counted_skies(journey, :storm) == ".SSSSS" and counted_skies(journey, :calm) == ".S...."
+}
+
+test "on the way south, the legs still to drive push the way home out of the forecast" {
+  ground = route.Route { ..route.Route.new(1), number: weather.routes_with(11, "........")[0] }
+  (stage, trip, skies) = each(
+    (5, tractors.Trip.first, "..SSSS"),
+    (5, :second, ".SSSSS"),
+    (4, :first, ".SSSSS"),
+    (4, :second, "SSSSSS"),
+    (3, :first, "SSSSSS"),
+  )
+  journey = expedition.staged(ground, stage, 11, [fuel_sled(80, :hitched(:ox, trip))])
+  expect counted_skies(journey, :storm) == skies
+}
+
+test "with no storm in sight, a gambler's margin is what it was before there was weather" {
+  journey = at_station_on_day_15("......")
+  expect spare(journey, journey.plan() else panic("it's home"), :calm).fuel == 34
+}
+
 // Returns the score.
 fn play(number: route.RouteNumber, lays_depots: Bool) -> Int {
   var journey = Expedition.new(number)
@@ -69,7 +136,7 @@ test "every route can be won by trusting the outlook, and depots pay" {
   var gain_from_depots = 0
   for number in 1..=route.route_count {
     (plain, with_depots) = (play(number, false), play(number, true))
-    expect plain >= 140 and with_depots >= plain
+    expect plain >= 115 and with_depots >= plain
     gain_from_depots += with_depots - plain
   }
 

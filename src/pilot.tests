@@ -90,8 +90,7 @@ pub fn prepare_leg(edit journey: Expedition, lays_depots: Bool) -> Bool {
     }
   }
 
-  if journey.stage() == route.leg_count { deliver(edit journey) }
-  if journey.stage() >= route.leg_count { wanted = useful_sleds(journey) }
+  if journey.stage() == route.leg_count { return deliver(edit journey) }
   hitch_up(edit journey, wanted)
 }
 
@@ -107,11 +106,28 @@ fn is_worth_leaving(journey: Expedition, id: SledId) -> Bool {
   }
 }
 
-fn deliver(edit journey: Expedition) {
-  needed = outlook.way_home(journey).fuel
+// A lighter train burns less, which leaves more to deliver. Returns false if something is short.
+fn deliver(edit journey: Expedition) -> Bool {
+  var trial = copy journey, is_ready = false
+  loop {
+    unload(edit trial, spare_fuel(trial))
+    if not hitch_up(edit trial, useful_sleds(trial)) or spare(trial).is_short() { return is_ready }
+    (journey, is_ready) = (copy trial, true)
+    if spare_fuel(journey) == 0 { return true }
+  }
+}
+
+fn unload(edit journey: Expedition, drums: Int) {
+  kept = journey.ledger().aboard - drums
   for id in useful_sleds(journey).sorted_by(each_id => journey.sleds[each_id].amount) {
-    while journey.sleds[id].holds(:fuel) > 0 and journey.ledger().aboard > needed {
+    while journey.sleds[id].holds(:fuel) > 0 and journey.ledger().aboard > kept {
       journey.unload_drum(id)
     }
   }
 }
+
+fn spare(journey: Expedition) -> outlook.Spare {
+  outlook.spare(journey, journey.plan() else panic("the convoy is home"))
+}
+
+fn spare_fuel(journey: Expedition) -> Int { spare(journey).fuel else panic("it's homeward bound") }

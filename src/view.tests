@@ -391,7 +391,7 @@ test "the chart shows the ground in order, and what's in each depot" {
     "~~~~▂▂▂▂▂▂▂▂▂▂▂▂▂▂▂▂▂▂▂▂▂▂▂▂▂▃▃▃▃▃▃▄▄▄▄▄▄▅▅▅▅▅▅▆▆▆▆▆▆▇▇█████████████████████████",
     "  Coast      Camp 1      Camp 2      Camp 3      Camp 4      Camp 5      Station",
     "     40 km flat  70 km flat  50 km hill  90 km hill  60 km steep 80 km steep",
-    "      soft ←13    soft ←23   drifted ←14 drifted ←28  deep ←23    hard ←22",
+    "      soft ←16    soft ←28   drifted ←18 drifted ←34  deep ←28    hard ←30",
     "  [80]      [160](30)     (30)",
   ]
 }

@@ -37,3 +37,17 @@ pub fn forecast(number: RouteNumber, today: Day) -> Forecast {
 
   arrays.map([0, 1, 2, 3, 4, 5], ahead => sky_on(number, today + ahead))
 }
+
+// The sky over `count` days that begin `ahead` days from today, which is a storm if any of them has
+// one. Days beyond the forecast are taken to be `unseen`.
+pub fn sky_over(days: Forecast, ahead: Size, count: Size, unseen: Sky) -> Sky {
+  claim (result is :storm) == any day in ahead..ahead + count {
+    (if day < 6 { days[day] } else { unseen }) is :storm
+  }
+
+  for day in ahead..ahead + count {
+    if (days.get(day) else unseen) is :storm { return :storm }
+  }
+
+  :calm
+}
