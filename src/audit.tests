@@ -36,7 +36,7 @@ pub fn expect_true_screen(state: App, frame: Frame) {
   expect_true_yard(state, next, frame)
   if state.notice is none { expect screen[20].trim().starts_with(status(journey, next)) }
   expect screen[21] == ledger(journey)
-  expect screen[22] == " ← {way_home(journey, next)}"
+  expect screen[22] == " ← {way_home(journey, next, shows_gamble: true)}"
   expect frame.runs()[22].any(run => run.style.color == :red) == screen[22].contains("short")
 }
 
@@ -138,7 +138,11 @@ fn expect_true_departure(journey: Expedition, screen: [Text]) {
     wanted.push("You deliver {drums(delivered(journey))}, for good.")
   }
 
-  wanted.push(way_home(journey, next))
+  wanted.push(way_home(journey, next, shows_gamble: false))
+  if journey.stage() >= 6 {
+    wanted.push("If it's calm beyond the forecast: about {margin(gamble(journey, next), "fuel")}.")
+  }
+
   wanted.push("y drive escape not yet")
 
   shown = screen.filter_map(row => row.split_text("│").get(1).map(inside => squeezed(inside)))
@@ -245,14 +249,21 @@ fn ledger(journey: Expedition) -> Text {
     + "{burned} burned  (Food) {hitched(journey, :food)} aboard"
 }
 
-fn way_home(journey: Expedition, next: Plan) -> Text {
+fn way_home(journey: Expedition, next: Plan, shows_gamble: Bool) -> Text {
   spare = outlook.spare(journey, next)
   food = margin(spare.food, "food")
   if journey.stage() < 6 {
     return "Way home: about {outlook.way_home(journey).fuel} fuel from the station. {food}."
   }
 
-  "Way home: about {margin(spare.fuel else panic("it's homeward bound"), "fuel")}, and {food}."
+  (fuel, at_best) = (spare.fuel else panic("it's homeward bound"), gamble(journey, next))
+  expect at_best >= fuel
+  aside = " ({at_best.abs()} {if at_best < 0 { "short" } else { "spare" }} if calm)"
+  "Way home: about {margin(fuel, "fuel")}{if shows_gamble { aside } else { "" }}, and {food}."
+}
+
+fn gamble(journey: Expedition, next: Plan) -> Int {
+  hitched(journey, :fuel) - outlook.way_home(journey, unseen: :calm).fuel
 }
 
 fn margin(spare: Int, what: Str) -> Text {

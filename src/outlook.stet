@@ -106,3 +106,6 @@ pub fn spare(journey: Expedition, next: Plan, unseen: Sky = :storm) -> Spare {
     :home => Spare { fuel: sleds.aboard(journey.sleds, :fuel) - way.fuel, food }
   }
 }
+
+// The spare fuel if every day beyond the forecast is calm, which is no promise.
+pub fn gamble(journey: Expedition, next: Plan) -> Int? { spare(journey, next, unseen: :calm).fuel }

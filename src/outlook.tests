@@ -116,7 +116,7 @@ test "on the way south, the legs still to drive push the way home out of the for
 
 test "with no storm in sight, a gambler's margin is what it was before there was weather" {
   journey = at_station_on_day_15("......")
-  expect spare(journey, journey.plan() else panic("it's home"), :calm).fuel == 34
+  expect gamble(journey, journey.plan() else panic("it's home")) == 34
 }
 
 // Returns the score.

@@ -94,7 +94,7 @@ fn camp(edit state: App, next: Plan) {
   ui.canvas(height: :fixed(yard.height), (edit frame) => yard.draw(edit frame, state, next))
   status(state, next)
   ui.canvas(height: :fixed(1), (edit frame) => draw_ledger(edit frame, state.journey))
-  way_home(state.journey, next, " ← ")
+  way_home(state.journey, next, " ← ", outlook.gamble(state.journey, next))
   ui.label(
     " ←↑↓→ pick  1 2 3 move  d leave  t 2nd trip  Enter drive  n new  ? help  q quit",
     style: paint.faint,
@@ -142,6 +142,7 @@ fn departure(edit state: App, next: Plan) {
     }
 
     way_home(state.journey, next, "")
+    if outlook.gamble(state.journey, next) is some(fuel) { ui.label(words.gamble(fuel)) }
     ui.separator()
     if ui.is_pressed(:char('y'), help: "drive") { state.drive() }
     if ui.is_pressed(:escape, help: "not yet") or ui.is_pressed(:char('n')) { state.dialog = none }
@@ -172,10 +173,10 @@ fn status(state: App, next: Plan) {
   ui.label(" {hint}", style: paint.good)
 }
 
-fn way_home(journey: Expedition, next: Plan, prefix: Str) {
+fn way_home(journey: Expedition, next: Plan, prefix: Str, gamble: Int? = none) {
   spare = outlook.spare(journey, next)
   style = if spare.is_short() { paint.bad } else { paint.plain }
-  ui.label("{prefix}{words.way_home(outlook.way_home(journey), spare)}", style: style)
+  ui.label("{prefix}{words.way_home(outlook.way_home(journey), spare, gamble)}", style: style)
 }
 
 // In a camp, the forecast follows the day, as in "Day 9: calm, then calm calm STORM calm calm".

@@ -1,6 +1,7 @@
 import random
 import ./app
 import ./audit
+import ./weather
 import ./player {
   at_station, down, drive_leg, full_fuel_sled, left, play_leg, prepare_leg, press_on, render, right,
   type_keys, up,
@@ -164,7 +165,33 @@ test "the player is warned before delivering the fuel for the way home" {
   expect type_keys(edit state, "").text().contains("fuel to spare")
   while state.journey.ledger().aboard > 100 { _ = press_on(edit state, full_fuel_sled(state), "d") }
   asked = type_keys(edit state, "\r").text()
-  expect asked.contains("for good.") and asked.count("fuel short") == 2
+  expect asked.contains("for good.") and asked.count("fuel short") == 3
+}
+
+test "from the station on, a gambler's margin is shown beside the cautious one" {
+  var state = app.showing(outlook.at_station_on_day_15("......"))
+  screen = type_keys(edit state, "").text()
+  expect screen.contains("about 19 fuel to spare (34 spare if calm), and 6 food to spare.")
+  expect press_on(edit state, :sled(0), "UUU").contains("about 10 fuel short (5 spare if calm)")
+  expect press_on(edit state, :sled(0), "U\r")
+    .contains("If it's calm beyond the forecast: about 5 fuel short.")
+  expect not screen_after("").contains("if calm")
+}
+
+test "the screen is the same whatever the weather is beyond the forecast" {
+  (forecast, keys) = (each("......", "..SS..", "S....S"), each("", "\r", "{right}t", "{right}t\r"))
+  start = outlook.at_station_on_day_15(forecast)
+  var screens = Set<List<List<tui.Run>>>(), futures = Set<weather.Forecast>()
+  for number in weather.routes_with(15, forecast).filter(number => number >= 100) {
+    ground = route.Route { ..start.route, number }
+    var state = app.showing(expedition.staged(ground, route.leg_count, 15, start.sleds))
+    var rows = type_keys(edit state, keys).runs()
+    for edit run in rows[0] { run.text = run.text.replace("Route {number}", "Route") }
+    screens.add(rows)
+    futures.add(weather.forecast(number, 21))
+  }
+
+  expect screens.size == 1 and futures.size > 1
 }
 
 test "fuel that's spread over many sleds gets the crew home once the screen says it will" {
@@ -179,7 +206,7 @@ test "fuel that's spread over many sleds gets the crew home once the screen says
   for id in fuel_sleds { _ = press_on(edit state, :sled(id), "3UUUUUUUU") }
   for id in fuel_sleds { screen = press_on(edit state, :sled(id), "Lll") }
   var turn = 0
-  while not screen.contains("fuel to spare") {
+  while not screen.contains("fuel to spare (") {
     screen = press_on(edit state, :sled(fuel_sleds[turn % fuel_sleds.size]), "l")
     turn += 1
   }

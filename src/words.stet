@@ -11,12 +11,23 @@ pub fn crates(count: Int) -> Text { count.with_noun("crate", "crates") }
 
 pub fn cost(price: Cost) -> Text { "{price.fuel} fuel, {price.food} food, {price.days} days" }
 
-pub fn way_home(way: WayHome, spare: Spare) -> Text {
+// `gamble` is the fuel margin if every day beyond the forecast is calm, where that's to be shown.
+pub fn way_home(way: WayHome, spare: Spare, gamble: Int?) -> Text {
   if spare.fuel is some(fuel) {
-    return "Way home: about {margin(fuel, "fuel")}, and {margin(spare.food, "food")}."
+    aside = match gamble {
+      some(drums) if drums < 0 => " ({-drums} short if calm)"
+      some(drums) => " ({drums} spare if calm)"
+      none => ""
+    }
+
+    return "Way home: about {margin(fuel, "fuel")}{aside}, and {margin(spare.food, "food")}."
   }
 
   "Way home: about {way.fuel} fuel from the station. {margin(spare.food, "food")}."
+}
+
+pub fn gamble(fuel: Int) -> Text {
+  "If it's calm beyond the forecast: about {margin(fuel, "fuel")}."
 }
 
 fn margin(spare: Int, what: Str) -> Text {
