@@ -31,8 +31,9 @@ pub fn expect_true_screen(state: App, frame: Frame) {
 
   next = journey.plan() else panic("the game isn't over")
   station_food = if journey.stage() == 5 { "and 24 food for the station " } else { "" }
+  stormy = if meets_storm(journey, next.cost().days) { " (stormy)" } else { "" }
   expect screen[8].replace("─", "")
-    == " To {name_at(journey.stage() + 1)}: {cost(next)} {station_food}"
+    == " To {name_at(journey.stage() + 1)}{stormy}: {cost(next)} {station_food}"
   expect_true_yard(state, next, frame)
   if state.notice is none { expect screen[20].trim().starts_with(status(journey, next)) }
   expect screen[21] == ledger(journey)
@@ -49,7 +50,9 @@ pub fn expect_charged_as_shown(before: Expedition, shown: Str, after: Expedition
   days = day(after) - day(before)
   expect shown.contains("│ Cost: {fuel} fuel, {eaten} food, {days} days ")
   expect shown.contains("The station takes the hut and 24 crates.") == (handed_over > 0)
-  expect after.log == before.log + [Cost { fuel, food: eaten, days }]
+  is_stormy = meets_storm(before, days)
+  expect shown.contains("The leg is stormy") == is_stormy
+  expect after.log == before.log + [Cost { fuel, food: eaten, days, is_stormy }]
   if before.stage() == 6 {
     expect shown.contains("You deliver {drums(delivered(after))},")
   }
@@ -133,6 +136,10 @@ fn expect_true_departure(journey: Expedition, screen: [Text]) {
   }
 
   wanted.push("Cost: {cost(next)}")
+  if meets_storm(journey, next.cost().days) {
+    wanted.push("The leg is stormy, and these figures allow for that.")
+  }
+
   if journey.stage() == 5 { wanted.push("The station takes the hut and 24 crates.") }
   if journey.stage() == 6 {
     wanted.push("You deliver {drums(delivered(journey))}, for good.")
@@ -154,14 +161,15 @@ fn expect_true_departure(journey: Expedition, screen: [Text]) {
 fn expect_true_ending(journey: Expedition, screen: [Text]) {
   var log: List<Text> = ["Leg Fuel Food Days"]
   for stage, leg in journey.log {
-    log.push("{name_at(stage)} to {name_at(stage + 1)} {leg.fuel} {leg.food} {leg.days}")
+    mark = if leg.is_stormy { " stormy" } else { "" }
+    log.push("{name_at(stage)} to {name_at(stage + 1)} {leg.fuel} {leg.food} {leg.days}{mark}")
   }
 
   log.grow_to(13, "")
-  expect screen[9..22].map(row => squeezed(columns(row, 0, 39))) == log
+  expect screen[9..22].map(row => squeezed(columns(row, 0, 43))) == log
   expect screen[22] == ledger(journey)
 
-  outcome = squeezed(screen[9..22].map(row => columns(row, 39, 41)).join(" "))
+  outcome = squeezed(screen[9..22].map(row => columns(row, 43, 37)).join(" "))
   if journey.stage() == 12 {
     score = delivered(journey)
     expect outcome == "The crew is home. Score: {drums(score)} delivered {words.verdict(score)}"
@@ -227,6 +235,10 @@ fn status(journey: Expedition, next: Plan) -> Text {
 // What a day really brings, which is what a crew sees out of the window on that day.
 fn is_storm_on(journey: Expedition, date: Int) -> Bool {
   weather.forecast(journey.route.number, date)[0] is :storm
+}
+
+fn meets_storm(journey: Expedition, days: Int) -> Bool {
+  List.filled_by(days, ahead => day(journey) + ahead).any(date => is_storm_on(journey, date))
 }
 
 fn forecast(journey: Expedition) -> Text {

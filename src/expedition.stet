@@ -108,6 +108,8 @@ pub fn Expedition.plan(self) -> Plan? {
     @route.leg_at(@stage()) == next.leg and next.order == @order and next.sleds == @sleds
   }
 
+  claim if result is some(next) { next.forecast == @forecast() }
+
   // The station takes its food once, from the leg that arrives there.
   claim if result is some(next) {
     next.handover == if route.camp_at(@stage() + 1) == route.station { station_food } else { 0 }
@@ -115,7 +117,7 @@ pub fn Expedition.plan(self) -> Plan? {
 
   leg = try @route.leg_at(@stage())
   handover = if @stage() + 1 == route.leg_count { station_food } else { 0 }
-  Plan { leg, order: @order, sleds: @sleds, handover }
+  Plan { leg, order: @order, sleds: @sleds, handover, forecast: @forecast() }
 }
 
 pub fn Expedition.hitch(edit self, id: SledId, tractor: Tractor, trip: Trip = :first) {

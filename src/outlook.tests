@@ -136,7 +136,7 @@ test "every route can be won by trusting the outlook, and depots pay" {
   var gain_from_depots = 0
   for number in 1..=route.route_count {
     (plain, with_depots) = (play(number, false), play(number, true))
-    expect plain >= 115 and with_depots >= plain
+    expect plain >= 90 and with_depots >= plain
     gain_from_depots += with_depots - plain
   }
 

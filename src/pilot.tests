@@ -1,4 +1,4 @@
-// A fair player for the tests, who only uses the game's own moves.
+// A fair player for the tests, who only uses the game's own moves, and only knows the forecast.
 import ./expedition { Expedition }
 import ./outlook
 import ./plan { Plan }
@@ -91,7 +91,16 @@ pub fn prepare_leg(edit journey: Expedition, lays_depots: Bool) -> Bool {
   }
 
   if journey.stage() == route.leg_count { return deliver(edit journey) }
-  hitch_up(edit journey, wanted)
+  if journey.stage() > route.leg_count { return hitch_up(edit journey, wanted) }
+
+  // A storm can leave more to haul than there's food to make second trips for.
+  while not hitch_up(edit journey, wanted) or spare(journey).is_short() {
+    fuel_sleds = wanted.filter(id => journey.sleds[id].cargo is :fuel)
+    lightest = fuel_sleds.min_by(id => journey.sleds[id].amount) else return false
+    wanted.retain(id => id != lightest)
+  }
+
+  true
 }
 
 fn is_worth_leaving(journey: Expedition, id: SledId) -> Bool {

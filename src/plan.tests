@@ -60,9 +60,8 @@ test "the leg's fuel and food have to be hitched" {
   expect plan.refusal() == :short_of_fuel(20)
 }
 
-// 60 km of flat, drifted snow, with loads of 190, 350 and 220. A storm comes on one day, counted
-// from today.
-fn heavy_plan(storm_in: Int) -> Plan {
+// The Ox pulls 190, the Elk 350 and the Fox 220.
+pub fn heavy_train() -> List<Sled> {
   var train: List<Sled> = [Sled.full(:hut, :hitched(:ox, :first))]
   for tractor in [Tractor.fox, :fox, :elk, :elk, :elk, :ox] {
     train.push(Sled.full(:fuel, :hitched(tractor, :first)))
@@ -72,12 +71,17 @@ fn heavy_plan(storm_in: Int) -> Plan {
     train.push(Sled.full(:food, :hitched(tractor, :first)))
   }
 
+  train
+}
+
+// 60 km of flat, drifted snow, with a storm on one day, counted from today.
+fn heavy_plan(storm_in: Int) -> Plan {
   var forecast = weather.all_calm
   forecast[storm_in] = :storm
   Plan {
     leg: Leg { km: 60, snow: :drifted, slope: :flat },
     order: tractors.heaviest_first,
-    sleds: train,
+    sleds: heavy_train(),
     forecast,
   }
 }

@@ -9,7 +9,7 @@ import ./words
 pub fn show(journey: Expedition) {
   ui.separator()
   ui.row(height: :fill, padding: (1, 0), () => {
-    ui.column(width: :fixed(38), () => leg_costs(journey))
+    ui.column(width: :fixed(42), () => leg_costs(journey))
     ui.column(width: :fill, gap: 1, padding: (0, 1), () => outcome(journey))
   })
 }
@@ -38,7 +38,10 @@ fn leg_costs(journey: Expedition) {
   for stage, cost in journey.log {
     from = route.camp_name(route.camp_at(stage))
     to = route.camp_name(route.camp_at(stage + 1))
-    ui.label(log_row("{from} to {to}", "{cost.fuel}", "{cost.food}", "{cost.days}"))
+    ui.row(gap: 1, () => {
+      ui.label(log_row("{from} to {to}", "{cost.fuel}", "{cost.food}", "{cost.days}"))
+      if cost.is_stormy { ui.label("stormy", style: paint.storm) }
+    })
   }
 }
 

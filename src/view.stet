@@ -133,6 +133,10 @@ fn departure(edit state: App, next: Plan) {
 
     ui.separator()
     ui.label("Cost: {words.cost(next.cost())}", style: paint.strong)
+    if next.cost().is_stormy {
+      ui.label("The leg is stormy, and these figures allow for that.", style: paint.storm)
+    }
+
     if next.handover > 0 {
       ui.label("The station takes the hut and {words.crates(next.handover)}.")
     }
@@ -210,7 +214,9 @@ fn draw_title(edit frame: Frame, state: App) {
 fn draw_quote(edit frame: Frame, journey: Expedition, next: Plan) {
   frame.put(0, 0, "─".repeat(frame.columns), paint.faint)
   paint.line(edit frame, 1, 0, [
-    (" To {words.destination(journey)}: ", paint.plain),
+    (" To {words.destination(journey)}", paint.plain),
+    (if next.cost().is_stormy { " (stormy)" } else { "" }, paint.storm),
+    (": ", paint.plain),
     ("{words.cost(next.cost())} ", paint.strong),
     (if next.handover > 0 { "and {next.handover} food for the station " } else { "" }, paint.food),
   ])

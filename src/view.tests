@@ -1,6 +1,7 @@
 import random
 import ./app
 import ./audit
+import ./expedition { food_sled, fuel_sled }
 import ./weather
 import ./player {
   at_station, down, drive_leg, full_fuel_sled, left, play_leg, prepare_leg, press_on, render, right,
@@ -157,7 +158,8 @@ test "the closing log has each leg's fuel, food and days" {
   _ = type_keys(edit state, "{lighten_the_ox}\ry")
   while not state.is_over() { screen = drive_leg(edit state) }
   expect screen.contains("Leg               Fuel  Food  Days")
-  expect screen.contains("Coast to Camp 1     51     8     4")
+  expect screen.contains("Coast to Camp 1     51     8     4  ")
+  expect screen.lines().any(row => row.contains("Camp 1 to Camp 2") and row.contains(" stormy"))
 }
 
 test "the player is warned before delivering the fuel for the way home" {
@@ -370,16 +372,22 @@ test "a player who changes a good train at random is charged what was shown" {
 
 test "a crew that can't feed the station is told so" {
   var state = App.new(1), screen = ""
-  _ = drive_leg(edit state, leaving: [11, 12])
+  _ = drive_leg(edit state, leaving: [6, 7, 8, 9, 11, 12])
   while not state.is_stranded { screen = drive_leg(edit state) }
-  expect screen.contains("Stranded at Camp 5.") and screen.contains("24 crates left for")
+  expect screen.contains("Stranded at Camp 5.") and screen.contains("end with 24 crates left")
+}
+
+// At Camp 5 on route 1's ground, with no storm in sight.
+fn nearing_the_station(train: List<sleds.Sled>) -> App {
+  ground = route.Route { ..route.Route.new(1), number: weather.routes_with(11, "......")[0] }
+  hut = sleds.Sled.full(:hut, :hitched(:ox, :first))
+  app.showing(expedition.staged(ground, 5, 11, train + [hut, food_sled(10), food_sled(30)]))
 }
 
 test "a crew that can only leave the station by sharing its fuel between sleds isn't stranded" {
-  (empty, fuel, no_food, food) = (3, 4, 10, 11)
-  var state = App.new(1)
-  for id in [12, 9, 8, 7, 6] { _ = drive_leg(edit state, leaving: [id]) }
-  _ = drive_leg(edit state, leaving: [5], taking: [empty])
+  (empty, fuel, no_food, food) = (0, 1, 3, 4)
+  var state = nearing_the_station([fuel_sled(0), fuel_sled(63)])
+  _ = drive_leg(edit state, taking: [empty])
   expect [empty, fuel, no_food, food].map(id => Int(state.journey.sleds[id].amount))
     == [0, 16, 0, 12]
   expect state.journey.ledger().aboard == 16 and not state.is_stranded
@@ -405,6 +413,38 @@ test "the screen is true all through a journey with depots and second trips" {
 
   expect state.journey.is_home() and has_laid_depots
   expect state.journey.log.any(cost => cost.days == 4)
+}
+
+// Southbound over 60 km of flat, drifted snow on day 9, with loads of 190, 350 and 220. Sled 1 is
+// a full one behind the Fox.
+fn heavy_on_day_9(pattern: Str) -> App {
+  legs = [route.Leg { km: 60, snow: :drifted, slope: :flat }; route.leg_count]
+  ground = route.Route { number: weather.routes_with(9, pattern)[0], legs }
+  app.showing(expedition.staged(ground, 2, 9, plan.heavy_train()))
+}
+
+test "a second trip runs a calm leg into a storm, and the cost line and the dialog say so" {
+  var state = heavy_on_day_9("...S")
+  expect type_keys(edit state, "").text().contains("To Camp 3: 45 fuel, 4 food, 2 days")
+  screen = press_on(edit state, :sled(1), "t")
+  expect screen.contains("To Camp 3 (stormy): 62 fuel, 8 food, 4 days")
+    and screen.contains("190/276")
+  expect type_keys(edit state, "\r").text().contains("The leg is stormy")
+  _ = type_keys(edit state, "n")
+  _ = player.drive(edit state)
+  expect state.journey.log.last() == plan.Cost { fuel: 62, food: 8, days: 4, is_stormy: true }
+}
+
+test "the same second trip is calm if the storm begins a day later" {
+  var state = heavy_on_day_9("....S")
+  expect press_on(edit state, :sled(1), "t").contains("To Camp 3: 51 fuel, 8 food, 4 days")
+}
+
+test "a storm leaves nothing behind" {
+  var state = heavy_on_day_9("S...")
+  expect type_keys(edit state, "").text().contains("(stormy): 56 fuel, 4 food, 2 days")
+  state = app.showing(expedition.staged(state.journey.route, 2, 10, plan.heavy_train()))
+  expect type_keys(edit state, "").text().contains("To Camp 3: 45 fuel, 4 food, 2 days")
 }
 
 test "the chart shows the ground in order, and what's in each depot" {
@@ -448,9 +488,8 @@ test "the gauge of the heaviest train fits on the screen" {
 }
 
 test "the same crew with no sled to share its fuel with is stranded at the station" {
-  var state = App.new(1), screen = ""
-  left_in_camps: List<List<sleds.SledId>> = [[12], [9], [], [8], [5, 6, 7], []]
-  for leaving in left_in_camps { screen = drive_leg(edit state, leaving) }
+  var state = nearing_the_station([fuel_sled(61)])
+  screen = drive_leg(edit state)
   expect screen.contains("Stranded at Station.") and screen.contains("With 16 drums of fuel and 12")
 }
 
