@@ -186,21 +186,36 @@ fn take_just_enough(edit journey: Expedition, edit rng: random.Rng) -> Bool {
   }
 }
 
-test "a crew that's told that it has enough gets home, wherever its fuel and food are" {
+// Leaves the station and drives home. If there's a `stormy_route`, whose day 30 has a storm, each
+// leg that runs past the station's forecast is driven in that.
+fn expect_to_get_home(take journey: Expedition, stormy_route: route.RouteNumber?) {
+  (number, last_seen) = (journey.route.number, journey.day() + 5)
+  var is_past_forecast = false
+  journey.drive()
+  while not journey.is_home() {
+    is_past_forecast = is_past_forecast or journey.day() + 1 > last_seen
+    if is_past_forecast and stormy_route is some(other) {
+      ground = route.Route { ..journey.route, number: other }
+      journey = expedition.staged(ground, journey.stage(), 30, journey.sleds, journey.unloaded)
+    }
+
+    if not pilot.play_leg(edit journey, lays_depots: false) {
+      panic("the crew is stuck on route {number}, at stage {journey.stage()}")
+    }
+  }
+}
+
+test "a crew that's told that it has enough gets home, wherever its fuel is and whatever the weather" {
   set_time_limit(120s)
-  var rng = random.new(each(0..3)), journeys = 0
+  var rng = random.new(each(0, 1, 2, 16)), journeys = 0
+  stormy_route = weather.routes_with(30, "S")[0]
   for number in 1..=route.route_count {
     var journey = Expedition.new(number)
     if not wander_south(edit journey, edit rng) { continue }
     if not take_just_enough(edit journey, edit rng) { continue }
 
-    journey.drive()
-    while not journey.is_home() {
-      if not pilot.play_leg(edit journey, lays_depots: false) {
-        panic("the crew is stuck on route {number}, at stage {journey.stage()}")
-      }
-    }
-
+    expect_to_get_home(journey, none)
+    expect_to_get_home(journey, stormy_route)
     journeys += 1
   }
 

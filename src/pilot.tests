@@ -36,6 +36,13 @@ pub fn hitch_up(edit journey: Expedition, wanted: [SledId]) -> Bool {
     }
   }
 
+  // Burns are rounded up, so the outlook's way, with all behind the last tractor, can save a drum.
+  for order in tractors.all_orders {
+    var all_behind = Plan { ..bare, order }
+    for id in wanted { all_behind.sleds[id].place = :hitched(order[2], :first) }
+    plans.push(all_behind)
+  }
+
   allowed = plans.filter(each_plan => {
     wanted.all(id => each_plan.sleds[id].is_hitched()) and each_plan.refusal() is none
   })
