@@ -3,6 +3,7 @@ import ./plan { Cost, Plan }
 import ./route { Camp, Route, RouteNumber, Stage }
 import ./sleds { Place, Sled, SledId }
 import ./tractors { Order, Position, Tractor, Trip }
+import ./waiting
 import ./weather { Day, Forecast }
 
 pub const starting_fuel = 720
@@ -17,13 +18,16 @@ pub type Expedition {
   pub readonly sleds: List<Sled>,
   pub readonly log: List<Cost> = [],
   pub readonly unloaded: Size = 0,
+  pub readonly days_waited: Size = 0,
 }
   claim @sleds.size == sleds.sled_count and @log.size <= route.last_stage
   claim every sled in @sleds { sled.amount <= sled.cargo.capacity }
   // No fuel appears or vanishes.
-  claim sleds.total(@sleds, :fuel) + @unloaded + @log.sum(cost => cost.fuel) == starting_fuel
-  // Nothing changes what a leg has cost.
+  claim sleds.total(@sleds, :fuel) + @unloaded + @log.sum(cost => cost.fuel) + 3 * @days_waited
+    == starting_fuel
+  // Nothing changes what a leg or a wait has cost.
   claim every pub method except [drive] { @log == old @log }
+  claim every pub method except [wait] { @days_waited == old @days_waited }
   // The ground never changes, and fuel only goes into or out of the tank at the station.
   claim every pub method {
     @route == old @route and ((old self).camp() == route.station or @unloaded == old @unloaded)
@@ -32,12 +36,13 @@ pub type Expedition {
   claim every pub method {
     every id, was in old @sleds { was.is_at((old self).camp()) or @sleds[id] == was }
   }
-  // Between legs, things only move about within the camp.
-  claim every pub method except [drive] { @is_rearranged_from(old self) }
+  // Until time passes, things only move about within the camp.
+  claim every pub method except [drive, wait] { @is_rearranged_from(old self) }
 
 pub spec fn Expedition.is_rearranged_from(self, before: Expedition) -> Bool {
   @route == before.route
     and @log == before.log
+    and @days_waited == before.days_waited
     and (before.camp() == route.station or @unloaded == before.unloaded)
     and sleds.are_rearranged(@sleds, before.sleds, before.camp())
 }
@@ -81,7 +86,7 @@ pub fn Expedition.camp(self) -> Camp { route.camp_at(@stage()) }
 
 pub fn Expedition.is_home(self) -> Bool { @stage() == route.last_stage }
 
-pub fn Expedition.day(self) -> Day { 1 + @log.sum(cost => cost.days) }
+pub fn Expedition.day(self) -> Day { 1 + @log.sum(cost => cost.days) + @days_waited }
 
 pub fn Expedition.forecast(self) -> Forecast { weather.forecast(@route.number, @day()) }
 
@@ -89,7 +94,7 @@ pub fn Expedition.ledger(self) -> Ledger {
   claim result.aboard + result.in_depots + result.delivered + result.burned == starting_fuel
   claim result.aboard == sleds.aboard(@sleds, :fuel)
   claim result.delivered == @unloaded + sleds.parked_at(@sleds, route.station, :fuel)
-  claim result.burned == @log.sum(cost => cost.fuel)
+  claim result.burned == @log.sum(cost => cost.fuel) + 3 * @days_waited
 
   Ledger {
     aboard: sleds.aboard(@sleds, :fuel),
@@ -97,7 +102,7 @@ pub fn Expedition.ledger(self) -> Ledger {
       if sled.place is :parked(camp) and camp != route.station { sled.holds(:fuel) } else { 0 }
     }),
     delivered: @unloaded + sleds.parked_at(@sleds, route.station, :fuel),
-    burned: @log.sum(cost => cost.fuel),
+    burned: @log.sum(cost => cost.fuel) + waiting.cost_of(@days_waited).fuel,
   }
 }
 
@@ -223,6 +228,40 @@ pub fn Expedition.drive(edit self) {
   sleds.draw(edit @sleds, :food, cost.food + next.handover)
   arrive(edit @sleds, arrival)
   @log.push(cost)
+}
+
+// Returns why the crew can't wait as it's hitched now, or none if it can.
+pub fn Expedition.wait_refusal(self) -> waiting.Refusal? {
+  waiting.refusal(@forecast(), sleds.aboard(@sleds, :fuel), sleds.aboard(@sleds, :food))
+}
+
+// Spends a day in camp, or fails with the reason that it can't.
+pub fn Expedition.wait(edit self) {
+  require not @is_home()
+  claim succeeds == waiting.is_allowed((old self).forecast(), old @sleds)
+  claim if fails { identical(self, old self) }
+
+  // It takes a day, 3 drums and 2 crates, and none of it from the station's tank.
+  claim if succeeds {
+    @day() == (old self).day() + 1
+      and sleds.total(@sleds, :fuel) == sleds.total(old @sleds, :fuel) - 3
+      and sleds.total(@sleds, :food) == sleds.total(old @sleds, :food) - 2
+      and sleds.total(@sleds, :hut) == sleds.total(old @sleds, :hut)
+  }
+
+  claim @unloaded == old @unloaded and @order == old @order
+
+  // Every sled stays as it's hitched, none gains anything, and no parked one is touched.
+  claim every id, was in old @sleds {
+    @sleds[id] == Sled { ..was, amount: @sleds[id].amount }
+      and @sleds[id].amount <= was.amount
+      and (was.is_hitched() or @sleds[id] == was)
+  }
+
+  if @wait_refusal() is some(refusal) { fail refusal }
+  sleds.draw(edit @sleds, :fuel, waiting.cost.fuel)
+  sleds.draw(edit @sleds, :food, waiting.cost.food)
+  @days_waited += 1
 }
 
 // Each tractor's sleds are coupled into one train again, and the hut stays at the station.

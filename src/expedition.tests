@@ -105,3 +105,50 @@ test "the last leg ends at the coast" {
   journey.drive()
   expect journey.is_home() and journey.camp() == route.coast and journey.plan() is none
 }
+
+// At Camp 2 on day 9, with this weather from today on.
+pub fn in_weather(pattern: Str, train: [Sled]) -> Expedition {
+  staged(Route.new(weather.routes_with(9, pattern)[0]), 2, 9, train)
+}
+
+test "a wait comes from the emptiest hitched sleds, and leaves the hitching and the depot alone" {
+  (relayed, depot) = (Place.hitched(:ox, :second), Place.parked(2))
+  var journey = in_weather("S", [
+    fuel_sled(2),
+    fuel_sled(80, relayed),
+    food_sled(1),
+    food_sled(30),
+    fuel_sled(40, depot),
+  ])
+  before = copy journey
+  journey.wait()
+  expect journey.sleds[..5]
+    == [fuel_sled(0), fuel_sled(79, relayed), food_sled(0), food_sled(29), fuel_sled(40, depot)]
+  expect journey.ledger().burned == before.ledger().burned + 3 and journey.log == before.log
+  expect journey.day() == 10 and journey.forecast()[..5] == before.forecast()[1..]
+}
+
+test "overloads and an unhitched hut don't stop a wait" {
+  var train = List.filled(8, fuel_sled(80))
+  train.extend([food_sled(30), Sled.full(:hut, :parked(2))])
+  var journey = in_weather("...S", train)
+  expect journey.wait() succeeds
+}
+
+test "a refused wait changes nothing, and what's in the depot doesn't count" {
+  (pattern, fuel, food, reason) = each(
+    ("....S", fuel_sled(80), food_sled(30), waiting.Refusal.no_storm),
+    ("S", fuel_sled(80, :parked(2)), food_sled(30), waiting.Refusal.short_of_fuel(3)),
+    ("S", fuel_sled(80), food_sled(30, :parked(2)), waiting.Refusal.short_of_food(2)),
+  )
+  var journey = in_weather(pattern, [fuel, food])
+  before = copy journey
+  expect journey.wait_refusal() == reason
+  expect journey.wait() fails
+  expect journey == before
+}
+
+// So a journey that's still at the coast has nothing to lose by quitting.
+test "no route has a storm to wait out on day 1" {
+  for number in 1..=route.route_count { expect Expedition.new(number).wait_refusal() == :no_storm }
+}
