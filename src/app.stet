@@ -4,6 +4,7 @@ import ./route { RouteNumber }
 import ./sleds { Place, SledId }
 import ./stranding
 import ./tractors { Position, Tractor }
+import ./waiting
 
 const depot_row = 3
 
@@ -11,9 +12,13 @@ const depot_row = 3
 pub type Pick = tractor(Tractor) | sled(SledId)
 
 // Why the last key did nothing.
-pub type Notice = pick_a_sled | hitch_it_first | cant_unload(CantUnload)
+pub type Notice =
+  | pick_a_sled
+  | hitch_it_first
+  | cant_unload(CantUnload)
+  | cant_wait(waiting.Refusal)
 
-pub type Dialog = departure | help | new_game | quit
+pub type Dialog = departure | wait | help | new_game | quit
 
 pub type Flow = unload | reload
 
@@ -28,8 +33,8 @@ pub type App {
   claim if @is_stranded { stranding.has_no_way_on(@journey) }
   // The cursor is never on a sled in another camp.
   claim is_in_camp(@pick, @journey)
-  // Only driving or starting again changes more than where things are in this camp.
-  claim every pub method except [drive, restart, start_next_route] {
+  // Only driving, waiting or starting again changes more than where things are in this camp.
+  claim every pub method except [drive, wait, restart, start_next_route] {
     @journey.is_rearranged_from(old @journey)
   }
 
@@ -153,6 +158,24 @@ pub fn App.drive(edit self) {
   }
 
   @pick = :tractor(@journey.order[0])
+  @dialog = none
+  @is_stranded = stranding.is_stranded(@journey)
+}
+
+// Shows a day's cost for the player to accept, or else why the crew can't wait.
+pub fn App.ask_to_wait(edit self) {
+  if @journey.wait_refusal() is some(reason) {
+    @notice = :cant_wait(reason)
+  } else {
+    @dialog = :wait
+  }
+}
+
+pub fn App.wait(edit self) {
+  @journey.wait() catch _ {
+    panic("the wait dialog only opens for a wait that's allowed")
+  }
+
   @dialog = none
   @is_stranded = stranding.is_stranded(@journey)
 }

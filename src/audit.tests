@@ -22,6 +22,7 @@ pub fn expect_true_screen(state: App, frame: Frame) {
   journey = state.journey
   screen = rows_of(frame)
   if state.dialog == :departure { return expect_true_departure(journey, screen) }
+  if state.dialog == :wait { return expect_true_wait(screen) }
   if state.dialog is not none { return }
   expect screen[0]
     == " SLED TRAINS SOUTH  Route {journey.route.number}  Day {day(journey)}"
@@ -38,6 +39,7 @@ pub fn expect_true_screen(state: App, frame: Frame) {
   if state.notice is none { expect screen[20].trim().starts_with(status(journey, next)) }
   expect screen[21] == ledger(journey)
   expect screen[22] == " ← {way_home(journey, next, shows_gamble: true)}"
+  expect screen[23].contains("Enter drive  w wait") and screen[23].ends_with("q quit")
   expect frame.runs()[22].any(run => run.style.color == :red) == screen[22].contains("short")
 }
 
@@ -52,6 +54,7 @@ pub fn expect_charged_as_shown(before: Expedition, shown: Str, after: Expedition
   expect shown.contains("The station takes the hut and 24 crates.") == (handed_over > 0)
   is_stormy = meets_storm(before, days)
   expect shown.contains("The leg is stormy") == is_stormy
+  expect after.days_waited == before.days_waited
   expect after.log == before.log + [Cost { fuel, food: eaten, days, is_stormy }]
   if before.stage() == 6 {
     expect shown.contains("You deliver {drums(delivered(after))},")
@@ -60,9 +63,27 @@ pub fn expect_charged_as_shown(before: Expedition, shown: Str, after: Expedition
   if before.stage() > 6 { expect delivered(after) == delivered(before) }
 }
 
-// Between legs, things only move about.
+// The same for a wait, which is only for a storm that's near, and moves nothing.
+pub fn expect_wait_charged_as_shown(before: Expedition, shown: Str, after: Expedition) {
+  fuel = stock(before, :fuel) - stock(after, :fuel)
+  eaten = stock(before, :food) - stock(after, :food)
+  expect shown.contains("│ Cost: {fuel} fuel, {eaten} food, {day(after) - day(before)} day ")
+  expect meets_storm(before, 4)
+  expect after.log == before.log
+    and after.unloaded == before.unloaded
+    and after.order == before.order
+  for id, was in before.sleds {
+    expect if was.is_hitched() {
+      after.sleds[id].place == was.place
+    } else {
+      after.sleds[id] == was
+    }
+  }
+}
+
+// Until time passes, things only move about.
 pub fn expect_nothing_charged(before: Expedition, after: Expedition) {
-  expect after.log == before.log and after.route == before.route
+  expect after.log == before.log and after.route == before.route and day(after) == day(before)
   expect stock(after, :fuel) + after.unloaded == stock(before, :fuel) + before.unloaded
   expect stock(after, :food) == stock(before, :food)
 }
@@ -152,9 +173,17 @@ fn expect_true_departure(journey: Expedition, screen: [Text]) {
 
   wanted.push("y drive escape not yet")
 
-  shown = screen.filter_map(row => row.split_text("│").get(1).map(inside => squeezed(inside)))
-  expect shown.filter(row => not row.starts_with("─")) == wanted
+  expect dialog_rows(screen) == wanted
   expect screen.any(row => row.contains("╭ Drive to {name_at(journey.stage() + 1)}? "))
+}
+
+fn expect_true_wait(screen: [Text]) {
+  expect dialog_rows(screen) == ["Cost: 3 fuel, 2 food, 1 day", "y wait escape not now"]
+}
+
+fn dialog_rows(screen: [Text]) -> List<Text> {
+  shown = screen.filter_map(row => row.split_text("│").get(1).map(inside => squeezed(inside)))
+  shown.filter(row => not row.starts_with("─"))
 }
 
 // The log is on the left, and the outcome is on the right.
@@ -165,8 +194,10 @@ fn expect_true_ending(journey: Expedition, screen: [Text]) {
     log.push("{name_at(stage)} to {name_at(stage + 1)} {leg.fuel} {leg.food} {leg.days}{mark}")
   }
 
-  log.grow_to(13, "")
-  expect screen[9..22].map(row => squeezed(columns(row, 0, 43))) == log
+  waits = journey.days_waited
+  if waits > 0 { log.push("Waiting {3 * waits} {2 * waits} {waits}") }
+  log.grow_to(14, "")
+  expect screen[8..22].map(row => squeezed(columns(row.replace("─", " "), 0, 43))) == log
   expect screen[22] == ledger(journey)
 
   outcome = squeezed(screen[9..22].map(row => columns(row, 43, 37)).join(" "))
@@ -256,7 +287,7 @@ fn cost(next: Plan) -> Text {
 
 fn ledger(journey: Expedition) -> Text {
   in_depots = [0, 1, 2, 3, 4, 5].sum(camp => parked(journey, camp, :fuel))
-  burned = journey.log.sum(leg => leg.fuel)
+  burned = journey.log.sum(leg => leg.fuel) + 3 * journey.days_waited
   " [Fuel] {hitched(journey, :fuel)} aboard, {in_depots} in depots, {delivered(journey)} delivered, "
     + "{burned} burned  (Food) {hitched(journey, :food)} aboard"
 }
@@ -292,7 +323,7 @@ fn crates(count: Int) -> Text {
 
 fn name_at(stage: Int) -> Str { camp_names[camps_in_turn[stage]] }
 
-fn day(journey: Expedition) -> Int { 1 + journey.log.sum(leg => leg.days) }
+fn day(journey: Expedition) -> Int { 1 + journey.log.sum(leg => leg.days) + journey.days_waited }
 
 fn stock(journey: Expedition, cargo: Cargo) -> Int {
   journey.sleds.filter(sled => sled.cargo == cargo).sum(sled => sled.amount)

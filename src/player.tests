@@ -101,6 +101,14 @@ pub fn drive(edit state: App) -> Text {
   screen
 }
 
+pub fn wait(edit state: App) -> Text {
+  before = copy state.journey
+  shown = type_keys(edit state, "w").text()
+  screen = type_keys(edit state, "y").text()
+  audit.expect_wait_charged_as_shown(before, shown, state.journey)
+  screen
+}
+
 pub fn at_station() -> App {
   var state = App.new(1)
   for _ in 0..route.leg_count { _ = drive_leg(edit state) }

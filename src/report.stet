@@ -1,15 +1,19 @@
-// The page that ends a game: what each leg cost, and the score or where the crew was stranded.
+// The page that ends a game: what each leg and any waiting cost, and the score or where the crew
+// was stranded.
 import extra/term_ui as ui
+import extra/tui { Frame }
 import ./expedition { Expedition }
 import ./paint
+import ./plan { Cost }
 import ./route
 import ./sleds
+import ./waiting
 import ./words
 
 pub fn show(journey: Expedition) {
-  ui.separator()
+  ui.canvas(height: :fixed(1), (edit frame) => draw_headings(edit frame))
   ui.row(height: :fill, padding: (1, 0), () => {
-    ui.column(width: :fixed(42), () => leg_costs(journey))
+    ui.column(width: :fixed(43), () => costs(journey))
     ui.column(width: :fill, gap: 1, padding: (0, 1), () => outcome(journey))
   })
 }
@@ -33,16 +37,27 @@ fn outcome(journey: Expedition) {
   }
 }
 
-fn leg_costs(journey: Expedition) {
-  ui.label(log_row("Leg", "Fuel", "Food", "Days"), style: paint.faint)
+// They share a row with the rule, which leaves room for twelve legs and the waiting.
+fn draw_headings(edit frame: Frame) {
+  frame.put(0, 0, "─".repeat(frame.columns), paint.faint)
+  frame.put(0, 0, " {log_row("Leg", "Fuel", "Food", "Days")} ", paint.faint)
+}
+
+fn costs(journey: Expedition) {
   for stage, cost in journey.log {
     from = route.camp_name(route.camp_at(stage))
     to = route.camp_name(route.camp_at(stage + 1))
-    ui.row(gap: 1, () => {
-      ui.label(log_row("{from} to {to}", "{cost.fuel}", "{cost.food}", "{cost.days}"))
-      if cost.is_stormy { ui.label("stormy", style: paint.storm) }
-    })
+    cost_row("{from} to {to}", cost)
   }
+
+  if journey.days_waited > 0 { cost_row("Waiting", waiting.cost_of(journey.days_waited)) }
+}
+
+fn cost_row(name: Str, cost: Cost) {
+  ui.row(gap: 1, () => {
+    ui.label(log_row(name, "{cost.fuel}", "{cost.food}", "{cost.days}"))
+    if cost.is_stormy { ui.label("stormy", style: paint.storm) }
+  })
 }
 
 fn log_row(leg: Str, fuel: Str, food: Str, days: Str) -> Text {

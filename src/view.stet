@@ -13,6 +13,7 @@ import ./report
 import ./route
 import ./sleds
 import ./tractors { Trip }
+import ./waiting
 import ./words
 import ./yard
 
@@ -96,7 +97,7 @@ fn camp(edit state: App, next: Plan) {
   ui.canvas(height: :fixed(1), (edit frame) => draw_ledger(edit frame, state.journey))
   way_home(state.journey, next, " ← ", outlook.gamble(state.journey, next))
   ui.label(
-    " ←↑↓→ pick  1 2 3 move  d leave  t 2nd trip  Enter drive  n new  ? help  q quit",
+    " ←↑↓→ pick  1-3 move  d leave  t 2nd  Enter drive  w wait  n new  ? help  q quit",
     style: paint.faint,
   )
 
@@ -114,8 +115,10 @@ fn camp(edit state: App, next: Plan) {
   if ui.is_pressed(:char('l')) { state.pump(:reload, 1) }
   if ui.is_pressed(:char('L')) { state.pump(:reload, 10) }
   if ui.is_pressed(:enter) { state.ask_to_drive() }
+  if ui.is_pressed(:char('w')) { state.ask_to_wait() }
   if ui.is_pressed(:char('n')) { state.dialog = :new_game }
   if state.dialog == :departure { departure(edit state, next) }
+  if state.dialog == :wait { wait_dialog(edit state) }
 }
 
 // Accepting takes another key than asking, so that a held key can't drive a leg unseen.
@@ -150,6 +153,16 @@ fn departure(edit state: App, next: Plan) {
     ui.separator()
     if ui.is_pressed(:char('y'), help: "drive") { state.drive() }
     if ui.is_pressed(:escape, help: "not yet") or ui.is_pressed(:char('n')) { state.dialog = none }
+    ui.key_help()
+  })
+}
+
+fn wait_dialog(edit state: App) {
+  ui.dialog("wait", "Wait a day in camp?", () => {
+    ui.label("Cost: {words.cost(waiting.cost)}", style: paint.strong)
+    ui.separator()
+    if ui.is_pressed(:char('y'), help: "wait") { state.wait() }
+    if ui.is_pressed(:escape, help: "not now") or ui.is_pressed(:char('n')) { state.dialog = none }
     ui.key_help()
   })
 }

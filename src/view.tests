@@ -3,6 +3,7 @@ import ./app
 import ./audit
 import ./expedition { food_sled, fuel_sled }
 import ./weather
+import ./pilot
 import ./player {
   at_station, down, drive_leg, full_fuel_sled, left, play_leg, prepare_leg, press_on, render, right,
   type_keys, up,
@@ -158,7 +159,7 @@ test "the closing log has each leg's fuel, food and days" {
   _ = type_keys(edit state, "{lighten_the_ox}\ry")
   while not state.is_over() { screen = drive_leg(edit state) }
   expect screen.contains("Leg               Fuel  Food  Days")
-  expect screen.contains("Coast to Camp 1     51     8     4  ")
+  expect screen.contains("Coast to Camp 1     51     8     4\n")
   expect screen.lines().any(row => row.contains("Camp 1 to Camp 2") and row.contains(" stormy"))
 }
 
@@ -283,10 +284,20 @@ test "q asks first in a small window too" {
   expect quits_from(edit state, "qy", small)
 }
 
+// A journey at this stage that could either drive or wait, so that any dialog can be open.
+fn free_to_choose(stage: route.Stage) -> App {
+  for number in 1..=route.route_count {
+    var journey = Expedition.new(number)
+    for _ in 0..stage { expect pilot.play_leg(edit journey, lays_depots: true) }
+    expect pilot.prepare_leg(edit journey, lays_depots: true)
+    if journey.wait_refusal() is none { return app.showing(journey) }
+  }
+
+  panic("no route has a storm then")
+}
+
 test "no key gives up a journey unless the screen is asking whether to, on any page at any size" {
-  var start = App.new(1)
-  for _ in 0..each(1, 6, 11) { _ = play_leg(edit start) }
-  prepare_leg(edit start)
+  var start = free_to_choose(each(1, 6, 11))
   start.dialog = if each(false, true) { each(app.Dialog.all) } else { none }
   size = each((80, 24), (131, 41), (79, 24), (80, 23), (30, 6))
 
@@ -303,8 +314,8 @@ test "no key gives up a journey unless the screen is asking whether to, on any p
   }
 }
 
-// Random keys seldom make Enter and y in a row, so that's a step of its own.
-type Step = press(u8) | drive
+// Random keys seldom make Enter and y in a row, or w and y, so those are steps of their own.
+type Step = press(u8) | drive | wait
 
 // Presses one key, and checks what it cost against the screen that it was pressed on.
 fn press_fairly(edit session: ui.Session, edit state: App, event: tui.Event) {
@@ -317,6 +328,9 @@ fn press_fairly(edit session: ui.Session, edit state: App, event: tui.Event) {
   if state.journey.stage() > before.journey.stage() {
     expect event == :key(:char('y'), :plain)
     audit.expect_charged_as_shown(before.journey, shown, state.journey)
+  } else if state.journey.days_waited > before.journey.days_waited {
+    expect event == :key(:char('y'), :plain)
+    audit.expect_wait_charged_as_shown(before.journey, shown, state.journey)
   } else if not (may_restart and state == App.new(state.journey.route.number)) {
     audit.expect_nothing_charged(before.journey, state.journey)
   }
@@ -331,10 +345,13 @@ fn take_step(edit session: ui.Session, edit state: App, step: Step) {
     :drive => for key in [tui.Key.enter, :char('y')] {
       press_fairly(edit session, edit state, :key(key, :plain))
     }
+    :wait => for key in [tui.Key.char('w'), :char('y')] {
+      press_fairly(edit session, edit state, :key(key, :plain))
+    }
   }
 }
 
-test "whatever is pressed, only y in the dialog costs anything, and it costs what was shown" (
+test "whatever is pressed, only y in a dialog costs anything, and it costs what was shown" (
   number: route.RouteNumber,
   stage: route.Stage,
   steps: List<Step>,

@@ -9,7 +9,9 @@ pub fn drums(count: Int) -> Text { count.with_noun("drum", "drums") }
 
 pub fn crates(count: Int) -> Text { count.with_noun("crate", "crates") }
 
-pub fn cost(price: Cost) -> Text { "{price.fuel} fuel, {price.food} food, {price.days} days" }
+pub fn cost(price: Cost) -> Text {
+  "{price.fuel} fuel, {price.food} food, {price.days.with_noun("day", "days")}"
+}
 
 // `gamble` is the fuel margin if every day beyond the forecast is calm, where that's to be shown.
 pub fn way_home(way: WayHome, spare: Spare, gamble: Int?) -> Text {
@@ -46,14 +48,21 @@ pub fn refusal(reason: Refusal) -> Text {
   }
 }
 
-pub table notice(reason: Notice) -> Str {
-  :pick_a_sled                  => "Pick a sled first, with the arrow keys."
-  :hitch_it_first               => "Hitch that sled first, with 1, 2 or 3."
-  :cant_unload(:not_at_station) => "Drums only come on and off a sled at the station."
-  :cant_unload(:not_fuel)       => "That isn't a fuel sled."
-  :cant_unload(:sled_empty)     => "That sled is empty."
-  :cant_unload(:sled_full)      => "That sled is full."
-  :cant_unload(:tank_empty)     => "The station's tank is empty."
+pub fn notice(reason: Notice) -> Text {
+  match reason {
+    :pick_a_sled => "Pick a sled first, with the arrow keys."
+    :hitch_it_first => "Hitch that sled first, with 1, 2 or 3."
+    :cant_unload(:not_at_station) => "Drums only come on and off a sled at the station."
+    :cant_unload(:not_fuel) => "That isn't a fuel sled."
+    :cant_unload(:sled_empty) => "That sled is empty."
+    :cant_unload(:sled_full) => "That sled is full."
+    :cant_unload(:tank_empty) => "The station's tank is empty."
+    :cant_wait(:no_storm) => "There's no storm to wait out, today or in the next three days."
+    :cant_wait(:short_of_fuel(missing)) =>
+      "The hitched sleds are {drums(missing)} of fuel short of a day's wait."
+    :cant_wait(:short_of_food(missing)) =>
+      "The hitched sleds are {crates(missing)} of food short of a day's wait."
+  }
 }
 
 pub fn destination(journey: Expedition) -> Text {

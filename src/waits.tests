@@ -1,0 +1,88 @@
+// Waiting out storms, by the keys.
+import ./app { App }
+import ./expedition { Expedition, food_sled, fuel_sled }
+import ./player { press_on, type_keys }
+import ./route { Route }
+import ./weather
+import ./plan
+import ./sleds
+
+test "on day 1 there's no storm to wait out, and the first leg costs what it always did" {
+  var state = App.new(42)
+  screen = type_keys(edit state, "w").text()
+  expect screen.contains("To Camp 1: 72 fuel, 4 food, 2 days")
+  expect screen.contains("There's no storm to wait out")
+  _ = type_keys(edit state, "y")
+  expect state == App.new(42)
+}
+
+test "w is for a storm that begins in three days, but not in four" {
+  (pattern, answer) =
+    each(("...S", "Wait a day in camp?"), ("....S", "There's no storm to wait out"))
+  var state = app.showing(expedition.in_weather(pattern, plan.heavy_train()))
+  expect type_keys(edit state, "w").text().contains(answer)
+}
+
+test "w shows the cost, and only y pays it" {
+  train = [
+    fuel_sled(2),
+    fuel_sled(80, :hitched(:fox, :second)),
+    food_sled(1),
+    food_sled(30),
+    fuel_sled(40, :parked(2)),
+    sleds.Sled.full(:hut, :hitched(:ox, :first)),
+  ]
+  var state = app.showing(expedition.in_weather("SS....S", train))
+  before = copy state
+  expect type_keys(edit state, "").text().contains("Day 9: STORM, then STORM calm calm calm calm")
+  _ = type_keys(edit state, "www\r123dt{each("\x1b", "n")}")
+  expect state == before
+
+  screen = player.wait(edit state)
+  expect screen.contains("[ 0] ( 0) (29) ┊ [79]") and screen.contains("d Depot      [40]")
+  expect screen.contains("Day 10: STORM, then calm calm calm calm STORM")
+  expect screen.contains("{before.journey.ledger().burned + 3} burned")
+}
+
+test "a window that shrinks over a wait's cost can't accept it" {
+  var state = app.showing(expedition.in_weather("S", plan.heavy_train()))
+  _ = type_keys(edit state, "w")
+  _ = type_keys(edit state, "y", each((79, 24), (80, 23)))
+  expect state.journey.days_waited == 0
+}
+
+test "a wait says how much food the hitched sleds lack" {
+  var state = app.showing(expedition.in_weather("S", plan.heavy_train()))
+  for id in 7..10 { _ = press_on(edit state, :sled(id), "d") }
+  expect type_keys(edit state, "w").text().contains("2 crates of food short of a day's wait.")
+}
+
+fn at_station_in_a_storm(drums: sleds.Amount, crates: sleds.Amount) -> App {
+  ground = Route.new(weather.routes_with(15, "S....")[0])
+  train = [fuel_sled(drums), food_sled(crates)]
+  app.showing(expedition.staged(ground, route.leg_count, 15, train, unloaded: 100))
+}
+
+test "fuel in the station's tank has to be loaded before a wait can burn it" {
+  var state = at_station_in_a_storm(2, 20)
+  expect type_keys(edit state, "w").text().contains("1 drum of fuel short of a day's wait.")
+  _ = press_on(edit state, :sled(0), "l")
+  expect player.wait(edit state).contains("[Fuel] 0 aboard, 0 in depots, 99 delivered")
+}
+
+test "the ending totals the waiting, so that the page adds up" {
+  var state = App.new(2), screen = ""
+  _ = player.drive_leg(edit state, leaving: [7, 8, 9])
+  while not state.is_over() {
+    if state.journey.days_waited < 3 and state.journey.wait_refusal() is none {
+      _ = player.wait(edit state)
+    } else {
+      screen = player.play_leg(edit state)
+    }
+  }
+
+  journey = state.journey
+  expect journey.is_home() and journey.log.all(cost => cost.days == 2)
+  expect screen.contains("Day 28\n") and screen.contains("Waiting              9     6     3")
+  expect screen.contains("{journey.log.sum(cost => cost.fuel) + 9} burned")
+}
