@@ -2,7 +2,7 @@
 import ./expedition { CantUnload, Expedition }
 import ./route { RouteNumber }
 import ./sleds { Place, SledId }
-import ./stranding
+import ./stranding { Prospect }
 import ./tractors { Position, Tractor }
 import ./waiting
 
@@ -25,12 +25,14 @@ pub type Flow = unload | reload
 pub type App {
   pub readonly journey: Expedition,
   pub readonly pick: Pick,
-  pub readonly is_stranded: Bool = false,
+  pub readonly prospect: Prospect = :free,
   pub notice: Notice? = none,
   pub dialog: Dialog? = none,
 }
-  // The game is never ended for a crew that could drive on.
-  claim if @is_stranded { stranding.has_no_way_on(@journey) }
+  // A crew that could drive on is never told that it can't.
+  claim if @prospect is not :free { stranding.has_no_way_on(@journey) }
+  // Nor is the game ended for one that could wait.
+  claim if @prospect is :stranded { stranding.has_no_way_to_wait(@journey) }
   // The cursor is never on a sled in another camp.
   claim is_in_camp(@pick, @journey)
   // Only driving, waiting or starting again changes more than where things are in this camp.
@@ -48,7 +50,9 @@ pub fn App.new(number: RouteNumber) -> App {
   App { pick: :tractor(journey.order[0]), journey }
 }
 
-pub fn App.is_over(self) -> Bool { @is_stranded or @journey.is_home() }
+pub fn App.is_stranded(self) -> Bool { @prospect is :stranded }
+
+pub fn App.is_over(self) -> Bool { @is_stranded() or @journey.is_home() }
 
 pub fn App.restart(edit self) { self = App.new(@journey.route.number) }
 
@@ -159,7 +163,7 @@ pub fn App.drive(edit self) {
 
   @pick = :tractor(@journey.order[0])
   @dialog = none
-  @is_stranded = stranding.is_stranded(@journey)
+  @prospect = stranding.prospect(@journey)
 }
 
 // Shows a day's cost for the player to accept, or else why the crew can't wait.
@@ -177,7 +181,7 @@ pub fn App.wait(edit self) {
   }
 
   @dialog = none
-  @is_stranded = stranding.is_stranded(@journey)
+  @prospect = stranding.prospect(@journey)
 }
 
 // If the cursor is on a tractor, this tells the player to pick a sled.

@@ -36,7 +36,7 @@ pub fn expect_true_screen(state: App, frame: Frame) {
   expect screen[8].replace("─", "")
     == " To {name_at(journey.stage() + 1)}{stormy}: {cost(next)} {station_food}"
   expect_true_yard(state, next, frame)
-  if state.notice is none { expect screen[20].trim().starts_with(status(journey, next)) }
+  if state.notice is none { expect screen[20].trim().starts_with(status(state, next)) }
   expect screen[21] == ledger(journey)
   expect screen[22] == " ← {way_home(journey, next, shows_gamble: true)}"
   expect screen[23].contains("Enter drive  w wait") and screen[23].ends_with("q quit")
@@ -208,7 +208,8 @@ fn expect_true_ending(journey: Expedition, screen: [Text]) {
   }
 
   camp = journey.camp()
-  fuel = drums(hitched(journey, :fuel) + parked(journey, camp, :fuel))
+  in_tank = if camp == 6 { journey.unloaded } else { 0 }
+  fuel = drums(hitched(journey, :fuel) + parked(journey, camp, :fuel) + in_tank)
   food = crates(hitched(journey, :food) + parked(journey, camp, :food))
   expect outcome
     == "Stranded at {camp_names[camp]}. "
@@ -248,7 +249,13 @@ fn gauge(next: Plan, tractor: Tractor, trip: Trip) -> Text {
 }
 
 // How the line under the depot begins.
-fn status(journey: Expedition, next: Plan) -> Text {
+fn status(state: App, next: Plan) -> Text {
+  journey = state.journey
+  if state.prospect is :must_wait {
+    expect next.refusal() is not none and meets_storm(journey, 4)
+    return "There's no way to hitch up for this leg today. The crew can only wait (w)."
+  }
+
   reason = next.refusal() else {
     return if journey.stage() == 6 { "Deliver a sled with d" } else { "Ready to drive." }
   }

@@ -106,6 +106,12 @@ pub fn Expedition.ledger(self) -> Ledger {
   }
 }
 
+// The drums that the crew could hitch up in this camp. At the station that includes the tank's,
+// which can go back on the sleds that brought them.
+pub fn Expedition.fuel_in_reach(self) -> Size {
+  sleds.in_reach(@sleds, @camp(), :fuel) + if @camp() == route.station { @unloaded } else { 0 }
+}
+
 // The next leg as it's hitched now, or none once the convoy is home.
 pub fn Expedition.plan(self) -> Plan? {
   claim (result is none) == @is_home()

@@ -62,7 +62,12 @@ pub fn drive_leg(
   drive(edit state)
 }
 
-// The same, but the pilot also lays depots and delivers what it can spare.
+// Drives with all that's useful, unless the crew can only wait.
+pub fn push_on(edit state: App) -> Text {
+  if state.prospect is :must_wait { wait(edit state) } else { drive_leg(edit state) }
+}
+
+// Drives a leg for which the pilot also lays depots and delivers what it can spare.
 pub fn play_leg(edit state: App) -> Text {
   prepare_leg(edit state)
   drive(edit state)

@@ -26,7 +26,7 @@ fn outcome(journey: Expedition) {
     ui.text(words.verdict(score))
   } else {
     ui.label("Stranded at {route.camp_name(journey.camp())}.", style: paint.bad)
-    fuel = words.drums(sleds.in_reach(journey.sleds, journey.camp(), :fuel))
+    fuel = words.drums(journey.fuel_in_reach())
     food = words.crates(sleds.in_reach(journey.sleds, journey.camp(), :food))
     ui.text("With {fuel} of fuel and {food} of food, there's no way to make the next leg.")
     if journey.plan() is some(next) and next.handover > 0 {

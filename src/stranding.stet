@@ -6,6 +6,7 @@ import ./plan { Plan }
 import ./route { Camp }
 import ./sleds { Cargo, Place, Sled, SledId }
 import ./tractors { Tractor, Trip }
+import ./waiting
 
 // At the station, fuel can go from sled to sled through the tank. So the search starts with all of
 // it in there, and the fuel sleds empty. In any other camp there's neither.
@@ -20,8 +21,33 @@ const hauls: [Place; 6] = [
   :hitched(:fox, :second),
 ]
 
-// Whether no moves in this camp can make the convoy fit to drive the next leg.
-pub fn is_stranded(journey: Expedition) -> Bool {
+// What's left to a crew today, whatever moves it makes in its camp.
+pub type Prospect = free | must_wait | stranded
+
+pub fn prospect(journey: Expedition) -> Prospect {
+  claim if result is not :free { has_no_way_on(journey) }
+  claim if result is :stranded { has_no_way_to_wait(journey) }
+
+  if not is_held_up(journey) { :free } else if could_wait(journey) { :must_wait } else { :stranded }
+}
+
+// No load is too heavy for a wait, so the crew can hitch all that's in reach.
+fn could_wait(journey: Expedition) -> Bool {
+  claim result or has_no_way_to_wait(journey)
+
+  food = sleds.in_reach(journey.sleds, journey.camp(), :food)
+  waiting.refusal(journey.forecast(), journey.fuel_in_reach(), food) is none
+}
+
+// However things are moved about in this camp, a wait is refused.
+pub spec fn has_no_way_to_wait(journey: Expedition) -> Bool {
+  every later: Expedition {
+    if later.is_rearranged_from(journey) { not waiting.is_allowed(later.forecast(), later.sleds) }
+  }
+}
+
+// Whether no moves in this camp can make the convoy fit to drive the next leg today.
+fn is_held_up(journey: Expedition) -> Bool {
   claim if result { has_no_way_on(journey) }
 
   next = journey.plan() else return false

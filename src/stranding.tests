@@ -1,4 +1,6 @@
+import ./expedition { food_sled, fuel_sled }
 import ./route { Leg }
+import ./weather { Forecast }
 import ./sleds { Place, Sled }
 
 type Drums = Int where 0 <= it <= 80
@@ -58,9 +60,64 @@ test "the search and a full enumeration agree on any leg" (
   fuel: Drums,
   food: Crates,
   is_last_leg: Bool,
+  forecast: Forecast,
 ) {
-  next = plan_with(leg, [fuel], food, if is_last_leg { 24 } else { 0 })
+  next = Plan { ..plan_with(leg, [fuel], food, if is_last_leg { 24 } else { 0 }), forecast }
   expect can_leave(next, here) == can_leave_slowly(next)
+}
+
+test "the search and a full enumeration agree on the last drum in a storm, or with one coming" {
+  set_time_limit(120s)
+  var forecast = weather.all_calm
+  forecast[each(0, 2)] = :storm
+  for ground in route.Route.new(1).legs {
+    for leg in [ground, ground.reversed()] {
+      var next = Plan { ..plan_with(leg, [9, 0], 8), forecast }
+      while not can_leave(next, here) { next.sleds[3].amount += 1 }
+      expect can_leave_slowly(next)
+      next.sleds[3].amount -= 1
+      expect not can_leave_slowly(next)
+    }
+  }
+}
+
+// Makes the moves that a crew would, to wait on all that it can reach.
+fn can_wait_by_moves(take journey: Expedition) -> Bool {
+  for id, sled in copy journey.sleds {
+    if not sled.is_at(journey.camp()) { continue }
+    journey.hitch(id, :ox)
+    for _ in 0..3 {
+      journey.reload_drum(id) catch _ {}
+    }
+  }
+
+  journey.wait() catch _ { return false }
+  true
+}
+
+test "a crew that can't drive is stranded just if no moves let it wait" {
+  stage = each(3, 6, 9)
+  ground = route.Route.new(weather.routes_with(15, each("S", "...S", "....S"))[0])
+  depot = Place.parked(each(route.camp_at(stage), 2))
+  for (hitched, left, in_tank) in [
+    (3, 0, 0),
+    (2, 0, 0),
+    (1, 2, 0),
+    (0, 0, 3),
+    (0, 1, 1),
+    (1, 1, 1),
+  ] {
+    for (crates, crates_left) in [(2, 0), (1, 0), (1, 1)] {
+      train = [
+        fuel_sled(hitched),
+        fuel_sled(left, depot),
+        food_sled(crates),
+        food_sled(crates_left, depot),
+      ]
+      journey = expedition.staged(ground, stage, 15, train, in_tank)
+      expect prospect(journey) == if can_wait_by_moves(journey) { :must_wait } else { :stranded }
+    }
+  }
 }
 
 test "a depot in another camp is no help" {

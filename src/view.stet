@@ -177,6 +177,13 @@ fn ending(edit state: App) {
 
 fn status(state: App, next: Plan) {
   if state.notice is some(notice) { return ui.label(" {words.notice(notice)}", style: paint.bad) }
+  if state.prospect is :must_wait {
+    return ui.label(
+      " There's no way to hitch up for this leg today. The crew can only wait (w).",
+      style: paint.bad,
+    )
+  }
+
   if next.refusal() is some(reason) {
     return ui.label(" {words.refusal(reason)}", style: paint.bad)
   }

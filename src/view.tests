@@ -225,7 +225,7 @@ test "a crew that delivers too much is stranded, and has no score" {
     _ = press_on(edit state, full_fuel_sled(state), "U".repeat(8))
   }
 
-  while not state.is_stranded { screen = drive_leg(edit state) }
+  while not state.is_stranded() { screen = player.push_on(edit state) }
   expect screen.contains("Stranded at Camp") and not screen.contains("Score")
 
   before = copy state
@@ -390,7 +390,7 @@ test "a player who changes a good train at random is charged what was shown" {
 test "a crew that can't feed the station is told so" {
   var state = App.new(1), screen = ""
   _ = drive_leg(edit state, leaving: [6, 7, 8, 9, 11, 12])
-  while not state.is_stranded { screen = drive_leg(edit state) }
+  while not state.is_stranded() { screen = player.push_on(edit state) }
   expect screen.contains("Stranded at Camp 5.") and screen.contains("end with 24 crates left")
 }
 
@@ -407,7 +407,7 @@ test "a crew that can only leave the station by sharing its fuel between sleds i
   _ = drive_leg(edit state, taking: [empty])
   expect [empty, fuel, no_food, food].map(id => Int(state.journey.sleds[id].amount))
     == [0, 16, 0, 12]
-  expect state.journey.ledger().aboard == 16 and not state.is_stranded
+  expect state.journey.ledger().aboard == 16 and not state.is_stranded()
 
   for at, tractor in tractors.heaviest_first {
     _ = press_on(edit state, :tractor(tractor), "{at + 1}")
@@ -521,7 +521,8 @@ test "a crew that's stranded at a depot is told of what's in it" {
   }
 
   _ = type_keys(edit state, "LLL")
-  screen = drive_leg(edit state)
-  expect sleds.parked_at(state.journey.sleds, 5, :food) == 10
-  expect screen.contains("Stranded at Camp 5.") and screen.contains("of fuel and 38 crates")
+  var screen = drive_leg(edit state)
+  while state.prospect is :must_wait { screen = player.wait(edit state) }
+  expect sleds.parked_at(state.journey.sleds, 5, :food) == 10 and state.journey.days_waited == 3
+  expect screen.contains("Stranded at Camp 5.") and screen.contains("of fuel and 32 crates")
 }

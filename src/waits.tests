@@ -70,6 +70,44 @@ test "fuel in the station's tank has to be loaded before a wait can burn it" {
   expect player.wait(edit state).contains("[Fuel] 0 aboard, 0 in depots, 99 delivered")
 }
 
+test "a crew with fuel in the tank isn't stranded by a wait, until its food runs out" {
+  var state = at_station_in_a_storm(3, 6)
+  _ = player.wait(edit state)
+  expect state.prospect is :free
+
+  state = at_station_in_a_storm(3, 3)
+  expect state.prospect is :must_wait
+  screen = player.wait(edit state)
+  expect screen.contains("Stranded at Station.") and screen.contains("With 100 drums of fuel")
+}
+
+// At Camp 1 on the way home, with 60 km of flat, soft snow to go, on the last day of a storm.
+fn one_leg_from_home(drums: sleds.Amount) -> App {
+  legs = [route.Leg { km: 60, snow: :soft, slope: :flat }; route.leg_count]
+  ground = Route { number: weather.routes_with(27, "S.")[0], legs }
+  app.showing(expedition.staged(ground, 11, 27, [fuel_sled(drums), food_sled(8)]))
+}
+
+test "a crew that can only wait is told so, and gets home on what the wait leaves" {
+  expect one_leg_from_home(22).prospect is :free and one_leg_from_home(21).prospect is :must_wait
+
+  var state = one_leg_from_home(20)
+  expect type_keys(edit state, "").text().contains("The crew can only wait")
+  var screen = player.wait(edit state)
+  expect screen.contains("[Fuel] 17 aboard") and not screen.contains("can only wait")
+  _ = press_on(edit state, :tractor(:ox), "3")
+  _ = press_on(edit state, :sled(0), "3")
+  _ = press_on(edit state, :sled(1), "2")
+  screen = player.drive(edit state)
+  expect screen.contains("The crew is home.") and screen.contains("[Fuel] 0 aboard")
+}
+
+test "with a drum less, it isn't stranded before its wait, and is after it" {
+  var state = one_leg_from_home(19)
+  expect state.prospect is :must_wait
+  expect player.wait(edit state).contains("Stranded at Camp 1.")
+}
+
 test "the ending totals the waiting, so that the page adds up" {
   var state = App.new(2), screen = ""
   _ = player.drive_leg(edit state, leaving: [7, 8, 9])
