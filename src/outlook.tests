@@ -133,14 +133,16 @@ fn play(number: route.RouteNumber, lays_depots: Bool) -> Int {
 
 test "every route can be won by trusting the outlook, and depots pay" {
   set_time_limit(120s)
-  var gain_from_depots = 0
+  var gain_from_depots = 0, in_sound_range = 0
   for number in 1..=route.route_count {
     (plain, with_depots) = (play(number, false), play(number, true))
     expect plain >= 90 and with_depots >= plain
     gain_from_depots += with_depots - plain
+    if 140 <= with_depots <= 200 { in_sound_range += 1 }
   }
 
   expect gain_from_depots >= 20 * route.route_count
+  expect in_sound_range >= 900  // README.md gives this range.
 }
 
 // Drives south, leaving depots at random. Returns false if that loses the game on the way.

@@ -49,8 +49,8 @@ pub fn Leg.reversed(self) -> Leg {
 // `legs[camp]` leads south from that camp.
 pub data Route { number: RouteNumber, legs: [Leg; leg_count] }
 
-// Every route has the same distances, snows and slopes in another order, so that scores can be
-// compared. The first leg crosses the ice shelf, and is always flat.
+// Every route has the same distances, snows and slopes in another order. The first leg crosses the
+// ice shelf, and is always flat.
 pub fn Route.new(number: RouteNumber) -> Route {
   var distances: [Distance; leg_count] = [40, 50, 60, 70, 80, 90]
   var snows: [Snow; leg_count] = [:hard, :drifted, :drifted, :soft, :soft, :deep]

@@ -69,12 +69,12 @@ pub fn destination(journey: Expedition) -> Text {
   route.camp_name(route.camp_at(journey.stage() + 1))
 }
 
-// A sound game with a few depots delivers about 200.
+// A sound game with a few depots delivers 140 to 200, depending on the route.
 pub table verdict(score: Int) -> Str {
   0         => "A long drive to deliver a hut."
   1..=99    => "The station will winter in the dark."
-  100..=159 => "The station will get by, in its coats."
-  160..=199 => "The station will be warm until spring."
-  200..=229 => "Heat, light and hot showers. A fine traverse."
+  100..=129 => "The station will get by, in its coats."
+  130..=169 => "The station will be warm until spring."
+  170..=199 => "Heat, light and hot showers. A fine traverse."
   else      => "They'll name a glacier after you."
 }
