@@ -3,8 +3,11 @@ import extra/term_ui as ui
 import ./expedition
 import ./paint
 import ./plan
+import ./route { Snow }
 import ./sleds { Cargo }
 import ./tractors { Tractor }
+import ./waiting
+import ./weather { Sky }
 
 const keys = [
   ("←↑↓→", "pick a sled or a tractor"),
@@ -15,18 +18,10 @@ const keys = [
   ("Enter", "see the leg's cost, and then y to drive it"),
 ]
 
+// This fills a window of 80 by 24 to the last row.
 pub fn show() {
   ui.panel("Sled Trains South", height: :fill, () => ui.column(gap: 1, padding: (1, 0), () => {
-    ui.text(
-      "Haul the hut /⌂⌂\\, {expedition.station_food} crates of food (30) and all the fuel [80] you can to the "
-        + "station, and get the crew home. Your score is the fuel that you deliver."
-    )
-    ui.text(
-      "The leader (1) struggles through soft snow and packs it for the rest. Slopes lower every "
-        + "limit, and a second trip costs fuel and doubles the {plan.days_per_trip * plan.crates_per_day} food that a leg takes. Weight "
-        + "burns fuel, so drop empty sleds, and leave depots for the way home. ← marks about what "
-        + "each leg home will burn."
-    )
+    ui.column(rules)
     ui.column(() => {
       entry(
         "Loads",
@@ -37,9 +32,32 @@ pub fn show() {
       }
     })
 
-    ui.column(() => for (key, action) in keys { entry(key, action) })
-    ui.label("Press Enter to play.", style: paint.good)
+    ui.column(() => {
+      for (key, action) in keys { entry(key, action) }
+      entry(
+        "w",
+        "wait a day for {waiting.cost.fuel} fuel and {waiting.cost.food} food, if a storm is within {waiting.days_ahead} days",
+      )
+      ui.label("Press Enter to play.", style: paint.good, align: :right)
+    })
   }))
+}
+
+fn rules() {
+  ui.text(
+    "Haul the hut /⌂⌂\\, {expedition.station_food} crates of food (30) and all the fuel [80] you can to the "
+      + "station, and get the crew home. Your score is the fuel that you deliver."
+  )
+  ui.text(
+    "The leader (1) breaks the snow and packs it for the rest. Slopes lower every limit, and a "
+      + "second trip costs fuel and doubles the {plan.days_per_trip * plan.crates_per_day} food that a leg takes. Weight burns fuel, "
+      + "so drop empty sleds, and leave depots for the way home."
+  )
+  ui.text(
+    "The top line is the forecast. A storm on any of a leg's days adds {Sky.storm.drag} to the snow's drag "
+      + "(deep is {Snow.deep.drag}). ← marks about what each leg home will burn, with storms on all days "
+      + "past the forecast. The \"if calm\" margin is a gamble."
+  )
 }
 
 table character(tractor: Tractor) -> Str {
