@@ -26,7 +26,7 @@ pub fn expect_true_screen(state: App, frame: Frame) {
   if state.dialog is not none { return }
   expect screen[0]
     == " SLED TRAINS SOUTH  Route {journey.route.number}  Day {day(journey)}"
-      + if state.is_over() { "" } else { forecast(journey) }
+      + if journey.stage() == 12 { "" } else { forecast(journey) }
   expect_true_chart(journey, frame)
   if state.is_over() { return expect_true_ending(journey, screen) }
 

@@ -51,7 +51,7 @@ fn game(edit state: App) {
     false
   })
 
-  ui.canvas(height: :fixed(1), (edit frame) => draw_title(edit frame, state))
+  ui.canvas(height: :fixed(1), (edit frame) => draw_title(edit frame, state.journey))
   ui.canvas(height: :fixed(chart.height), (edit frame) => chart.draw(edit frame, state.journey))
   if state.is_over() {
     ending(edit state)
@@ -204,15 +204,14 @@ fn way_home(journey: Expedition, next: Plan, prefix: Str, gamble: Int? = none) {
 }
 
 // In a camp, the forecast follows the day, as in "Day 9: calm, then calm calm STORM calm calm".
-fn draw_title(edit frame: Frame, state: App) {
-  journey = state.journey
+fn draw_title(edit frame: Frame, journey: Expedition) {
   var pieces: List<(Text, Style)> = [
     ("SLED TRAINS SOUTH", paint.strong),
     ("  Route {journey.route.number}", paint.plain),
     ("  Day {journey.day()}", paint.plain),
   ]
 
-  if not state.is_over() {
+  if not journey.is_home() {
     for ahead, sky in journey.forecast() {
       pieces.push(
         (
