@@ -201,6 +201,10 @@ pub fn Expedition.drive(edit self) {
       == sleds.total(old @sleds, :food) - shown.cost().food - shown.handover
   }
 
+  claim if succeeds and (old self).plan() is some(shown) {
+    @day() == (old self).day() + shown.cost().days
+  }
+
   // That fuel comes off the sleds, and none of it out of the station's tank.
   claim @unloaded == old @unloaded
 

@@ -36,6 +36,15 @@ fn could_wait(journey: Expedition) -> Bool {
   claim result or has_no_way_to_wait(journey)
 
   food = sleds.in_reach(journey.sleds, journey.camp(), :food)
+  prove every later: Expedition {
+    if later.is_rearranged_from(journey) {
+      sleds.aboard(later.sleds, :fuel) <= journey.fuel_in_reach()
+        and sleds.aboard(later.sleds, :food) <= food
+    }
+  } by {
+    moves_hitch_what_is_in_reach(journey, later)
+  }
+
   waiting.refusal(journey.forecast(), journey.fuel_in_reach(), food) is none
 }
 

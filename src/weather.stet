@@ -38,6 +38,12 @@ pub fn forecast(number: RouteNumber, today: Day) -> Forecast {
   arrays.map([0, 1, 2, 3, 4, 5], ahead => sky_on(number, today + ahead))
 }
 
+// So when a day comes, it's as any earlier forecast had it.
+pub proof fn a_forecast_comes_true(number: RouteNumber, today: Day, ahead: Size) {
+  require ahead < 6, today <= Int.max_value() - 10
+  claim forecast(number, today + ahead)[0] == forecast(number, today)[ahead]
+}
+
 // The sky over `count` days that begin `ahead` days from today, which is a storm if any of them has
 // one. Days beyond the forecast are taken to be `unseen`.
 pub fn sky_over(days: Forecast, ahead: Size, count: Size, unseen: Sky) -> Sky {

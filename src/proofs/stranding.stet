@@ -9,6 +9,7 @@ spec fn is_way_out(way: Plan, next: Plan, camp: Camp, unloaded: Int) -> Bool {
   next.sleds.size <= sleds.sled_count
     and way.leg == next.leg
     and way.handover == next.handover
+    and way.forecast == next.forecast
     and sleds.are_rearranged(way.sleds, next.sleds, camp)
     and way.sleds.all(sled => sled.amount <= sled.cargo.capacity)
     and (camp != route.station
@@ -88,6 +89,7 @@ spec fn is_same_leg(trial: Plan, way: Plan) -> Bool {
     and trial.leg == way.leg
     and trial.order == way.order
     and trial.handover == way.handover
+    and trial.forecast == way.forecast
     and way.is_allowed()
 }
 
@@ -144,6 +146,34 @@ proof fn moves_give_a_way_out(journey: Expedition, later: Expedition) {
   }
 }
 
+// Nor can they hitch more for a wait.
+proof fn moves_hitch_what_is_in_reach(journey: Expedition, later: Expedition) {
+  require later.is_rearranged_from(journey)
+  claim sleds.aboard(later.sleds, :fuel) <= journey.fuel_in_reach()
+  claim sleds.aboard(later.sleds, :food) <= sleds.in_reach(journey.sleds, journey.camp(), :food)
+
+  (camp, size) = (journey.camp(), journey.sleds.size)
+  prove later.sleds[..size] == later.sleds
+  prove journey.sleds[..size] == journey.sleds
+  aboard_is_carried(later.sleds)
+  cargo_comes_from_reach(later.sleds, journey.sleds, camp, :food, size)
+  if camp == route.station {
+    depots_stay_out_of_reach(later.sleds, journey.sleds, size)
+    prove journey.sleds.sum(sled => refillable(sled, camp))
+      == sleds.in_reach(journey.sleds, camp, :fuel)
+  } else {
+    cargo_comes_from_reach(later.sleds, journey.sleds, camp, :fuel, size)
+  }
+}
+
+proof fn cargo_comes_from_reach(way: [Sled], before: [Sled], camp: Camp, cargo: Cargo, count: Int) {
+  require sleds.are_rearranged(way, before, camp), 0 <= count <= before.size <= sleds.sled_count
+  require camp != route.station or cargo is not :fuel
+  claim carried(way[..count], cargo) <= sleds.in_reach(before[..count], camp, cargo)
+
+  if count > 0 { cargo_comes_from_reach(way, before, camp, cargo, count - 1) }
+}
+
 // The fuel that isn't hitched includes all that was out of reach.
 proof fn depots_stay_out_of_reach(way: [Sled], before: [Sled], count: Int) {
   require sleds.are_rearranged(way, before, route.station), 0 <= count <= before.size
@@ -197,7 +227,7 @@ proof fn search_starts_right(
 ) {
   require is_way_out(way, next, camp, unloaded)
   require trial.leg == next.leg, trial.handover == next.handover, trial.order == way.order
-  require trial.sleds.size == next.sleds.size
+  require trial.forecast == next.forecast, trial.sleds.size == next.sleds.size
   require every id, sled in trial.sleds {
     not sled.is_hitched()
       and sled.cargo == next.sleds[id].cargo
@@ -362,6 +392,7 @@ proof fn filling_keeps_the_goal(
   require open > 0, leads_to(before, [], open, tank, goal)
   require drums > 0, drums == min(goal.shares[open - 1].drums, 80)
   require after.leg == before.leg, after.order == before.order, after.handover == before.handover
+  require after.forecast == before.forecast
   require after.sleds
     == before.sleds + [Sled { cargo: :fuel, amount: drums, place: hauls[open - 1] }]
   require rest.drums == tank.drums - drums, rest.empty_sleds == tank.empty_sleds - 1
@@ -423,6 +454,7 @@ proof fn lighter_is_no_worse(trial: Plan, way: Plan) {
   claim trial.fuel_needed() <= way.fuel_needed()
   claim trial.food_needed() <= way.food_needed()
 
+  weather_is_no_worse(trial, way)
   haul_is_no_worse(trial, way, :ox, :first)
   haul_is_no_worse(trial, way, :elk, :first)
   haul_is_no_worse(trial, way, :fox, :first)
@@ -431,14 +463,35 @@ proof fn lighter_is_no_worse(trial: Plan, way: Plan) {
   haul_is_no_worse(trial, way, :fox, :second)
 }
 
+// It only makes a second trip if the other does, so it has no days that the other hasn't.
+proof fn weather_is_no_worse(trial: Plan, way: Plan) {
+  require is_same_leg(trial, way), trial.sleds.size <= 2 * sleds.sled_count
+  require every at in 0..6 {
+    load_on(trial.sleds, hauls[at]) <= load_on(way.sleds, hauls[at])
+  }
+
+  claim trial.sky() is :calm or way.sky() is :storm
+
+  load_is_load_on(trial, :ox, :second)
+  load_is_load_on(trial, :elk, :second)
+  load_is_load_on(trial, :fox, :second)
+  load_is_load_on(way, :ox, :second)
+  load_is_load_on(way, :elk, :second)
+  load_is_load_on(way, :fox, :second)
+  prove trial.cost().days <= way.cost().days
+}
+
 proof fn haul_is_no_worse(trial: Plan, way: Plan, tractor: Tractor, trip: Trip) {
   require is_same_leg(trial, way), trial.sleds.size <= 2 * sleds.sled_count
   require load_on(trial.sleds, :hitched(tractor, trip))
     <= load_on(way.sleds, :hitched(tractor, trip))
+  require trial.sky() is :calm or way.sky() is :storm
   claim trial.load(tractor, trip) <= way.load(tractor, trip)
+  claim trial.limit(tractor, trip) >= way.limit(tractor, trip)
   claim trial.fuel_for(tractor, trip) <= way.fuel_for(tractor, trip)
 
   load_is_load_on(trial, tractor, trip)
+  tractors.a_storm_never_helps(way.leg, way.order, tractor, trip, trial.load(tractor, trip))
   tractors.weight_never_saves_fuel(
     way.leg,
     way.sky(),
