@@ -153,8 +153,6 @@ proof fn moves_hitch_what_is_in_reach(journey: Expedition, later: Expedition) {
   claim sleds.aboard(later.sleds, :food) <= sleds.in_reach(journey.sleds, journey.camp(), :food)
 
   (camp, size) = (journey.camp(), journey.sleds.size)
-  prove later.sleds[..size] == later.sleds
-  prove journey.sleds[..size] == journey.sleds
   aboard_is_carried(later.sleds)
   cargo_comes_from_reach(later.sleds, journey.sleds, camp, :food, size)
   if camp == route.station {
@@ -478,7 +476,6 @@ proof fn weather_is_no_worse(trial: Plan, way: Plan) {
   load_is_load_on(way, :ox, :second)
   load_is_load_on(way, :elk, :second)
   load_is_load_on(way, :fox, :second)
-  prove trial.cost().days <= way.cost().days
 }
 
 proof fn haul_is_no_worse(trial: Plan, way: Plan, tractor: Tractor, trip: Trip) {
