@@ -88,7 +88,12 @@ pub fn Expedition.is_home(self) -> Bool { @stage() == route.last_stage }
 
 pub fn Expedition.day(self) -> Day { 1 + @log.sum(cost => cost.days) + @days_waited }
 
-pub fn Expedition.forecast(self) -> Forecast { weather.forecast(@route.number, @day()) }
+pub fn Expedition.forecast(self) -> Forecast {
+  // It moves on with the days, and nothing else that the crew does changes it.
+  claim result == weather.forecast(@route.number, @day())
+
+  weather.forecast(@route.number, @day())
+}
 
 pub fn Expedition.ledger(self) -> Ledger {
   claim result.aboard + result.in_depots + result.delivered + result.burned == starting_fuel
