@@ -4,14 +4,15 @@ A turn-based terminal game of hitching sleds behind polar tractors, where the fu
 is also the fuel being burned.
 
 Three tractors haul 720 drums of fuel, 90 crates of food and a hut over six legs to an inland
-station, and then drive home. Your score is the fuel that you deliver. About 200 is a good game.
+station, and then drive home. Your score is the fuel that you deliver. A sound game scores 140
+to 200. Scores compare only on the same route, so there's no par.
 
     stet build
     tmp/main
     tmp/main --route 42
 
 It needs a terminal of at least 80 by 24. There are 999 routes, and a number always gives the same
-one. Nothing is saved.
+ground and weather. Nothing is saved.
 
 ## Playing
 ```
@@ -33,15 +34,24 @@ one. Nothing is saved.
 | `t` | Haul the sled on a second trip, or on the first again |
 | `u` `U` `l` `L` | At the station, unload or load 1 or 10 drums |
 | Enter, then `y` | See the leg's cost, and drive it |
+| `w`, then `y` | See the cost of a day in camp, and wait it out |
 | `n` `?` `q` | New game, help, quit |
 
 - The leader meets all of the snow, and packs it for the rest. The Fox suffers least in front, but
   the Ox leaves the best trail.
 - A slope lowers every limit. A second trip gets the rest up, for more fuel and twice the food.
+- 4 to 8 calm days and 1 to 3 days of storm take turns. The top line forecasts today and the next
+  five days, as in `Day 5: calm, then STORM STORM STORM calm calm`.
+- A storm on any of a leg's days adds 60 to the snow's drag, where deep snow's is 100. So a second
+  trip can run a calm leg into a storm.
+- If there's a storm today or in the next three days, you can wait a day for 3 drums and 2 crates.
 - Weight burns fuel. Drop empty sleds, and leave fuel and food in depots for the way home. The
-  figures marked `←` estimate what that will take.
-- The hut goes all the way south, and stays at the station with 24 crates of food.
-- A crew that can't make its next leg is stranded, and scores nothing.
+  figures marked `←` estimate what that will take, with a storm on every day beyond the forecast.
+- From the station on, the margin marked `if calm` supposes that those days are calm. It's a gamble,
+  and only the cautious margin is a promise.
+- The hut goes all the way south, and stays at the station with 24 crates of food. The crew eats
+  from the same sleds.
+- A crew that can neither drive nor wait is stranded, and scores nothing.
 
 ## What's proved
 These hold for every route and every sequence of moves. They stop at the game's state, and say
@@ -52,32 +62,46 @@ nothing of how it's drawn.
 - A leg takes exactly the fuel and food that were worked out for it beforehand, and no later move
   changes that record. The cost counts every tractor's burn on both trips, and 2 crates a day, over
   the ground between this camp and the next. The station takes its 24 crates once.
+- The forecast is never wrong: when a day comes, it's as every earlier forecast had it. A leg is
+  stormy just if one of its days has a storm, and its limits and burns are those of that weather.
+- A wait is taken just if there's a storm today or in the next three days, and the hitched sleds hold
+  enough. It takes a day, 3 drums and 2 crates, and leaves the hitching, the depots and the station's
+  tank as they were. Otherwise it changes nothing.
 - A leg is driven if its loads, hut, fuel and food allow it. Otherwise it changes nothing, and the
   reason for refusing it is a true one.
 - No move changes a sled that was left in another camp, or can even name one, and driving takes
   nothing from a parked one. No hitched sled is lost on the way.
-- Between legs, a sled stays in its camp and keeps its load, except for fuel that goes through the
-  station's tank. No sled is ever overfilled.
+- Between legs, a sled stays in its camp and keeps its load, except for what a wait takes and fuel
+  that goes through the station's tank. No sled is ever overfilled.
 - Behind others, a tractor's limit is never lower than it would be in front, and its first trip never
-  burns more. More weight never burns less, and worse ground never raises a limit.
-- A crew is only called stranded if no moves in that camp could make the next leg drivable. That
-  includes every way of sharing fuel between sleds through the station's tank.
+  burns more. More weight never burns less, and worse ground never raises a limit. A storm
+  never raises a limit or lowers a burn.
+- A crew is only told that it can't drive today if no moves in that camp could make the next leg
+  drivable. That includes every way of sharing fuel between sleds through the station's tank. It's
+  only called stranded if no moves would let it wait either.
 
 ## What's only tested
-- The figures themselves: how snow, slope and order set the effort from which a limit and a burn are
-  worked out, and how a route's number sets its ground. The proofs take those as they are.
-- The screen and the keys. Each 80 by 24 screen of a camp, a departure or an ending that the view's
+- The figures themselves: how snow, storms, slope and order set the effort from which a limit and a
+  burn are worked out, and how a route's number sets its ground and the lengths of its calms and
+  storms. The proofs take those as they are.
+- The screen and the keys. Each 80 by 24 screen of a camp, a departure, a wait or an ending that the
   tests draw is read back, and its figures are compared with the game's. With random keys on random
-  routes, only `y` in the dialog costs anything, and it takes the fuel, food and days that were shown.
+  routes, only `y` in a dialog costs anything, and it takes the fuel, food and days that were shown.
   Most colors aren't checked.
+- The screen gives away no weather beyond the forecast. It's compared across routes whose weather
+  only differs later. The compiler also checks that the code that draws or estimates can't ask for
+  another day's forecast directly.
 - A journey that's under way isn't given up without a question, except by Ctrl-C.
-- A crew that can't go on is told so. The search is compared with trying every arrangement of a few
-  sleds, and at the station, every way of sharing fuel between two.
-- The estimate of the way home. A test player who trusts it wins all 999 routes. It also gets home
-  with just enough fuel, spread over its sleds and depots at random.
+- A crew that can't go on is told so, and one that's told that it can only wait really can. The
+  search is compared with trying every arrangement of a few sleds,
+  and at the station, every way of sharing fuel between two.
+- The estimate of the way home. A test player who trusts it, and knows only the forecast, wins all
+  999 routes without waiting. It scores 140 to 200 on over 900 of them. It also gets home with just
+  enough fuel by the cautious margin, spread over its sleds and depots at random, even if every day
+  beyond the forecast is a storm.
 - The emptiest sled is drawn from first.
 
 ## What's checked as the game runs
-A leg is only accepted while there's one to drive and it's allowed. An arrow key checks that the
-cursor is on something that it can step from. A key that fails either check changes nothing, and the
-screen says that a bug stopped it.
+A leg or a wait is only accepted while the convoy isn't home and it's allowed. An arrow key checks
+that the cursor is on something that it can step from. A key that fails either check changes nothing,
+and the screen says that a bug stopped it.
