@@ -1,5 +1,4 @@
 // Each route's weather. The rest of the game only ever sees it as a forecast.
-import arrays
 import random
 import ./route { RouteNumber }
 
@@ -35,7 +34,9 @@ pub fn forecast(number: RouteNumber, today: Day) -> Forecast {
   // It's never wrong.
   claim every ahead in 0..6 { result[ahead] == sky_on(number, today + ahead) }
 
-  arrays.map([0, 1, 2, 3, 4, 5], ahead => sky_on(number, today + ahead))
+  var days = all_calm
+  for ahead in 0..forecast_days { days[ahead] = sky_on(number, today + ahead) }
+  days
 }
 
 // So when a day comes, it's as any earlier forecast had it.
