@@ -93,8 +93,8 @@ nothing of how it's drawn.
   another day's forecast directly.
 - A journey that's under way isn't given up without a question, except by Ctrl-C.
 - A crew that can't go on is told so, and one that's told that it can only wait really can. The
-  search is compared with trying every arrangement of a few sleds,
-  and at the station, every way of sharing fuel between two.
+  search is compared with trying every arrangement of a few sleds, and at the station, every way of
+  sharing fuel between two.
 - The estimate of the way home. A test player who trusts it, and knows only the forecast, wins all
   999 routes without waiting. It scores 140 to 200 on over 900 of them. It also gets home with just
   enough fuel by the cautious margin, spread over its sleds and depots at random, even if every day
