@@ -14,6 +14,7 @@ None.
 7. If I leave the station with nothing short by the cautious margins, I can get home whatever the
    weather.
 8. The forecast is never wrong, and nothing on the screen gives away the weather beyond it.
+9. Pouring never makes, loses or delivers a drum, and never puts more than 80 on a sled.
 
 ## Other rules
 - The convoy can't turn back before the station, and no tractor can be left behind.
@@ -29,18 +30,26 @@ None.
 - A wait is refused if there's no storm today or in the next three days, or else if the hitched
   sleds hold too little fuel, or else too little food.
 - The trail has drifted over by the way home, so the snow is as it was. Slopes help on the way down.
-- Fuel can't be moved from sled to sled, except through the station's tank. Delivered fuel can be
-  taken back until the convoy leaves the station.
-- A crew is stranded when no moves in its camp, counting the station's tank, would let it either
-  drive or wait. That's decided after every leg and every wait. A crew that can do either plays on,
-  even if it can't get home, and one that can only wait is told so.
+- Away from the station, fuel is poured between the picked sled, which may be in this camp's depot,
+  and the other hitched fuel sleds. The fullest with room is filled first, and the emptiest with any
+  is drained first. Of equal sleds, it's the one that a leg would draw from first.
+- Pouring is free, moves no sled, and may overload a tractor. Food can't be moved from sled to sled.
+- A pour is refused if no sled is picked, or else if it isn't a fuel sled, or else if it's empty (for
+  `u`) or full (for `l`), or else if no other hitched sled has room or fuel. `U` and `L` move what
+  they can, and are only refused if that's nothing.
+- At the station, fuel only goes from sled to sled through the tank. Delivered fuel can be taken back
+  until the convoy leaves the station.
+- A crew is stranded when no moves in its camp, counting pouring and the station's tank, would let it
+  either drive or wait. That's decided after every leg and every wait. A crew that can do either plays
+  on, even if it can't get home, and one that can only wait is told so.
 - The crew eats from the same sleds that carry the station's 24 crates.
 - Fuel that's brought home or left in a depot scores nothing.
 - Every route has the same distances, snows and slopes in another order, and its first leg is flat.
 - The estimate of the way home supposes no waiting, and takes the next leg as it's hitched. It takes
   each later leg on the days when it would then be driven, as stormy unless the forecast shows all of
   them calm. For those it supposes the best order, no second trips, and that empty sleds are dropped,
-  and it allows about a drum a leg extra. It counts the sleds that the fuel is really on.
+  and it allows about a drum a leg extra. It counts the sleds that the fuel is really on, and
+  supposes no more pouring.
 - The ending marks the stormy legs, and totals any waiting. The top three verdicts begin at 130, 170
   and 200.
 - A leg or a wait can't be undone. In a window under 80 by 24, the game takes no moves.
