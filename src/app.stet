@@ -135,7 +135,8 @@ pub fn App.switch_trip(edit self) {
   }
 }
 
-// Moves up to `count` drums between the picked sled and the station's tank.
+// Moves up to `count` drums between the picked sled and the station's tank, or in any other camp
+// the other hitched sleds.
 pub fn App.pump(edit self, flow: Flow, count: Size) {
   id = @picked_sled() else return
   for moved in 0..count {

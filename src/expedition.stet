@@ -56,7 +56,7 @@ pub proof fn rearrangements_add_up(first: Expedition, second: Expedition, third:
 // Where the fuel is. What's on a sled that's parked at the station counts as delivered.
 pub data Ledger { aboard: Int, in_depots: Int, delivered: Int, burned: Int }
 
-pub type CantUnload = not_at_station | not_fuel | sled_empty | sled_full | tank_empty
+pub type CantUnload = not_fuel | sled_empty | sled_full | tank_empty | others_full | others_empty
 
 pub fn Expedition.new(number: RouteNumber) -> Expedition {
   Expedition {
@@ -160,37 +160,71 @@ pub fn Expedition.move_tractor(edit self, tractor: Tractor, position: Position) 
   @order = tractors.swapped(@order, tractor, position)
 }
 
-// Moves one drum from a sled into the station's tank.
+// Moves one drum off a sled: into the tank at the station, and anywhere else onto a hitched sled.
 pub fn Expedition.unload_drum(edit self, id: SledId) {
   require @sleds[id].is_at(@camp())
   proved require @sleds[id].is_at(@camp())
-  claim succeeds == ((old self).camp() == route.station and (old @sleds)[id].holds(:fuel) > 0)
-  claim @unloaded == old @unloaded + if succeeds { 1 } else { 0 }
-  claim every other, was in old @sleds { other == id or @sleds[other] == was }
+  spec has_tank = (old self).camp() == route.station
+  claim succeeds
+    == ((old @sleds)[id].holds(:fuel) > 0 and (has_tank or sleds.has_room_besides(old @sleds, id)))
+  claim if fails { identical(self, old self) }
+  claim @unloaded == old @unloaded + if succeeds and has_tank { 1 } else { 0 }
+  claim if has_tank {
+    every other, was in old @sleds { other == id or @sleds[other] == was }
+  }
 
-  if @camp() != route.station { fail CantUnload.not_at_station }
+  claim if succeeds and not has_tank {
+    sleds.fullest_with_room(old @sleds, except: id) is some(to)
+      and sleds.is_poured(@sleds, old @sleds, id, to)
+  }
+
   if @sleds[id].cargo is not :fuel { fail CantUnload.not_fuel }
   if @sleds[id].amount == 0 { fail CantUnload.sled_empty }
+  if @camp() == route.station {
+    @unloaded += 1
+  } else {
+    to = sleds.fullest_with_room(@sleds, except: id) else fail CantUnload.others_full
+    @sleds[to].amount += 1
+  }
+
   @sleds[id].amount -= 1
-  @unloaded += 1
 }
 
-// Takes one drum back from the station's tank.
+// Moves one drum onto a sled: from the tank at the station, and anywhere else from a hitched sled.
 pub fn Expedition.reload_drum(edit self, id: SledId) {
   require @sleds[id].is_at(@camp())
   proved require @sleds[id].is_at(@camp())
-  spec sled = (old @sleds)[id]
-  claim succeeds
-    == (@camp() == route.station and old @unloaded > 0 and sled.cargo is :fuel and sled.amount < 80)
-  claim @unloaded == old @unloaded - if succeeds { 1 } else { 0 }
-  claim every other, was in old @sleds { other == id or @sleds[other] == was }
+  spec has_tank = (old self).camp() == route.station
+  spec has_source = if has_tank {
+    old @unloaded > 0
+  } else {
+    sleds.has_fuel_besides(old @sleds, id)
+  }
 
-  if @camp() != route.station { fail CantUnload.not_at_station }
+  spec sled = (old @sleds)[id]
+  claim succeeds == (has_source and sled.cargo is :fuel and sled.amount < 80)
+  claim if fails { identical(self, old self) }
+  claim @unloaded == old @unloaded - if succeeds and has_tank { 1 } else { 0 }
+  claim if has_tank {
+    every other, was in old @sleds { other == id or @sleds[other] == was }
+  }
+
+  claim if succeeds and not has_tank {
+    sleds.emptiest_aboard(old @sleds, :fuel, except: id) is some(from)
+      and sleds.is_poured(@sleds, old @sleds, from, id)
+  }
+
   if @sleds[id].cargo is not :fuel { fail CantUnload.not_fuel }
   if @sleds[id].amount >= sleds.Cargo.fuel.capacity { fail CantUnload.sled_full }
-  if @unloaded == 0 { fail CantUnload.tank_empty }
+  if @camp() == route.station {
+    if @unloaded == 0 { fail CantUnload.tank_empty }
+    @unloaded -= 1
+  } else {
+    from = sleds.emptiest_aboard(@sleds, :fuel, except: id) else fail CantUnload.others_empty
+    @sleds[from].amount -= 1
+  }
+
   @sleds[id].amount += 1
-  @unloaded -= 1
 }
 
 // Drives the next leg, or fails with the plan's refusal.

@@ -81,7 +81,7 @@ test "fuel is delivered by the sled or by the drum, and can be taken back" {
   expect journey.ledger().delivered == 2
 }
 
-test "only fuel that's there can be moved, and only at the station" {
+test "only fuel that's there can be moved, and only the station has a tank" {
   var journey = light_convoy(6)
   expect journey.unload_drum(12) fails :not_fuel
   expect journey.reload_drum(12) fails :not_fuel
@@ -90,8 +90,8 @@ test "only fuel that's there can be moved, and only at the station" {
   expect journey.unload_drum(1) fails :sled_empty
 
   var elsewhere = light_convoy(each(5, 7))
-  expect elsewhere.unload_drum(1) fails :not_at_station
-  expect elsewhere.reload_drum(1) fails :not_at_station
+  expect elsewhere.unload_drum(1) fails :others_full
+  expect elsewhere.reload_drum(1) fails :sled_full
 }
 
 test "nothing can be taken from an empty tank" {

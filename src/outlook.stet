@@ -66,8 +66,8 @@ fn weight_of(fuel: Int, fuel_sleds: [Amount], food: Int) -> Size {
   fuel + food + Cargo.food.capacity + sleds_needed * sleds.empty_weight
 }
 
-// Fuel can't be repacked on the way, and the emptiest sled is drawn from first, so the last drums
-// are on the fullest sleds. Any that the crew lacks are taken to come on full ones.
+// This supposes no pouring on the way. The emptiest sled is drawn from first, so the last drums are
+// on the fullest sleds. Any that the crew lacks are taken to come on full ones.
 fn sleds_under(fuel: Int, fullest_first: [Amount]) -> Int {
   var left = fuel
   for count, drums in fullest_first {

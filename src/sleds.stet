@@ -1,4 +1,4 @@
-// The sleds: what each one carries, where it is, and which one is drawn from next.
+// The sleds: what each one carries, where it is, and which one is drawn from or filled next.
 import ./route { Camp }
 import ./tractors { Tractor, Trip }
 
@@ -61,18 +61,39 @@ pub fn in_reach(sleds: [Sled], camp: Camp, cargo: Cargo) -> Size {
 
 pub spec fn total(sleds: [Sled], cargo: Cargo) -> Int { sleds.sum(sled => sled.holds(cargo)) }
 
-// Each sled that was in reach still is, with the same load unless it's fuel at the station, where
-// the tank can take it or give it. The others are as they were.
+// Each sled that was in reach still is, with the same load unless it's fuel. The others are as they
+// were.
 pub spec fn are_rearranged(sleds: [Sled], before: [Sled], camp: Camp) -> Bool {
   sleds.size == before.size and every id, was in before {
     if was.is_at(camp) {
       sleds[id].is_at(camp)
         and sleds[id].cargo == was.cargo
-        and (sleds[id].amount == was.amount or (camp == route.station and was.cargo is :fuel))
+        and (sleds[id].amount == was.amount or was.cargo is :fuel)
     } else {
       sleds[id] == was
     }
   }
+}
+
+// One drum has gone from one fuel sled to another, and nothing else has changed.
+pub spec fn is_poured(sleds: [Sled], before: [Sled], from: Int, to: Int) -> Bool {
+  from != to and sleds.size == before.size and every id, was in before {
+    gain = if id == to { 1 } else if id == from { -1 } else { 0 }
+    sleds[id].cargo == was.cargo
+      and sleds[id].place == was.place
+      and sleds[id].amount == was.amount + gain
+      and (gain == 0 or was.cargo is :fuel)
+  }
+}
+
+pub spec fn has_room_besides(sleds: [Sled], picked: Int) -> Bool {
+  any id, sled in sleds {
+    id != picked and sled.is_hitched() and sled.cargo is :fuel and sled.amount < 80
+  }
+}
+
+pub spec fn has_fuel_besides(sleds: [Sled], picked: Int) -> Bool {
+  any id, sled in sleds { id != picked and sled.is_hitched() and sled.holds(:fuel) > 0 }
 }
 
 // Takes `wanted` from the hitched sleds. The emptiest goes first, so that sleds run dry one at a
@@ -101,13 +122,27 @@ pub fn draw(edit sleds: [Sled], cargo: Cargo, wanted: Size) {
   }
 }
 
-fn emptiest_aboard(sleds: [Sled], cargo: Cargo) -> Size? {
+// The hitched sled that's drawn from next. Of equal ones, it's the first.
+pub fn emptiest_aboard(sleds: [Sled], cargo: Cargo, except: SledId? = none) -> Size? {
   var emptiest: Size? = none
   for id, sled in sleds {
-    if not sled.is_hitched() or sled.holds(cargo) == 0 { continue }
+    if id == except or not sled.is_hitched() or sled.holds(cargo) == 0 { continue }
     if emptiest is some(best) and sleds[best].amount <= sled.amount { continue }
     emptiest = id
   }
 
   emptiest
+}
+
+// The hitched sled that fuel is poured onto next. Of equal ones, it's the first.
+pub fn fullest_with_room(sleds: [Sled], except: SledId) -> Size? {
+  var fullest: Size? = none
+  for id, sled in sleds {
+    has_room = sled.cargo is :fuel and sled.amount < Cargo.fuel.capacity
+    if id == except or not sled.is_hitched() or not has_room { continue }
+    if fullest is some(best) and sleds[best].amount >= sled.amount { continue }
+    fullest = id
+  }
+
+  fullest
 }

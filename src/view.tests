@@ -131,7 +131,6 @@ test "u and l move fuel at the station" {
   expect press_on(edit state, sled, "UUuul").contains(" 21 delivered")
   expect press_on(edit state, sled, "LLL").contains(" 0 delivered") and state.notice is none
   expect press_on(edit state, sled, "d").contains(" 80 delivered")
-  expect screen_after("{left}u").contains("only come on and off a sled at the station")
 }
 
 test "a whole game ends with the log and the score" {
