@@ -257,7 +257,8 @@ fn status(state: App, next: Plan) -> Text {
   }
 
   reason = next.refusal() else {
-    return if journey.stage() == 6 { "Deliver a sled with d" } else { "Ready to drive." }
+    if journey.stage() == 6 { return "Deliver a sled with d" }
+    return "Ready to drive. Pour a drum off a sled with u, or onto it with l (U, L for 10)."
   }
 
   match reason {

@@ -14,7 +14,8 @@ const keys = [
   ("1 2 3", "hitch the sled there, or move the tractor there"),
   ("d", "leave the sled as a depot, or deliver it at the station"),
   ("t", "haul the sled on a second trip, or on the first again"),
-  ("u U l L", "at the station, unload or load 1 or 10 drums"),
+  ("u U l L", "pour 1 or 10 drums off (u U) or onto (l L) the sled, to or from"),
+  ("", "the other hitched fuel sleds, or at the station, its tank"),
   ("Enter", "see the leg's cost, and then y to drive it"),
 ]
 
@@ -30,9 +31,7 @@ pub fn show() {
       for tractor in Tractor.all {
         entry(tractor.title, "pulls {tractor.pull} on hard ice; {character(tractor)}")
       }
-    })
 
-    ui.column(() => {
       for (key, action) in keys { entry(key, action) }
       entry(
         "w",

@@ -191,7 +191,7 @@ fn status(state: App, next: Plan) {
   hint = if state.journey.camp() == route.station {
     "Deliver a sled with d, or a drum with u (U for 10). l and L take fuel back."
   } else {
-    "Ready to drive."
+    "Ready to drive. Pour a drum off a sled with u, or onto it with l (U, L for 10)."
   }
 
   ui.label(" {hint}", style: paint.good)

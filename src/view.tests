@@ -238,6 +238,8 @@ test "the help fits on the screen, and takes no moves" {
   expect page.contains("24 crates of food") and page.contains("doubles the 4 food")
   expect page.contains("A storm on any of a leg's days adds 60")
   expect page.contains("w        wait a day for 3 fuel and 2 food, if a storm is within 3 days")
+  expect page.contains("pour 1 or 10 drums off (u U) or onto (l L) the sled, to or from")
+  expect page.contains("the other hitched fuel sleds, or at the station, its tank")
   expect page.contains("a sled weighs 10, a drum or a crate 1, and the hut 90")
   expect ["Ox       pulls 600", "Elk      pulls 450", "Fox      pulls 300"].all(
     row => page.contains(row)
