@@ -182,3 +182,27 @@ test "the keys pour as the rule says, with ties and with sleds in this depot and
     audit.expect_nothing_charged(before, state.journey)
   }
 }
+
+// At Camp 1 on the way home, with 80 km of hard ice to go downhill, and no storm to wait out.
+fn one_leg_from_home(train: List<Sled>) -> App {
+  legs = [route.Leg { km: 80, snow: :hard, slope: :steep }; route.leg_count]
+  ground = Route { number: weather.routes_with(27, "....")[0], legs }
+  app.showing(expedition.staged(ground, 11, 27, train + [food_sled(12, :hitched(:elk, :first))]))
+}
+
+test "a crew that can only go on by pouring its dregs together isn't stranded" {
+  var state = one_leg_from_home(List.filled(9, fuel_sled(2)))
+  expect state.prospect is :free
+  _ = press_on(edit state, :sled(0), "LL")
+  expect player.drive_leg(edit state).contains("The crew is home.")
+}
+
+test "nor is one that has to share its fuel with an empty sled in the depot" {
+  expect one_leg_from_home([fuel_sled(16)]).is_stranded()
+  expect one_leg_from_home([fuel_sled(16), fuel_sled(0, :parked(2))]).is_stranded()
+
+  var state = one_leg_from_home([fuel_sled(16, :hitched(:elk, :first)), fuel_sled(0, :parked(1))])
+  expect state.prospect is :free
+  _ = press_on(edit state, :sled(1), "llll3")
+  expect player.drive(edit state).contains("The crew is home.")
+}

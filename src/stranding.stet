@@ -8,9 +8,12 @@ import ./sleds { Cargo, Place, Sled, SledId }
 import ./tractors { Tractor, Trip }
 import ./waiting
 
-// At the station, fuel can go from sled to sled through the tank. So the search starts with all of
-// it in there, and the fuel sleds empty. In any other camp there's neither.
-data Tank { drums: Size = 0, empty_sleds: Size = 0 }
+// Fuel can go from sled to sled in any camp. So the search starts with all of it in a tank, and the
+// fuel sleds empty. Only the station's tank is real.
+data Tank { drums: Size, empty_sleds: Size, is_real: Bool }
+
+// Without a real tank, the fuel that isn't hitched has to fit on the sleds that aren't.
+fn Tank.can_be_left(self) -> Bool { @is_real or @drums <= Cargo.fuel.capacity * @empty_sleds }
 
 const hauls: [Place; 6] = [
   :hitched(:ox, :first),
@@ -107,7 +110,7 @@ fn can_leave(next: Plan, camp: Camp, unloaded: Size = 0) -> Bool {
   false
 }
 
-// The sleds in this camp that could help as they are.
+// The hut and the food sleds in this camp that could help, the heaviest first.
 fn useful_sleds(next: Plan, camp: Camp) -> List<SledId> {
   claim if next.sleds.size <= sleds.sled_count {
     is_permutation(result, useful_among(next, camp, next.sleds.size))
@@ -118,8 +121,7 @@ fn useful_sleds(next: Plan, camp: Camp) -> List<SledId> {
     if is_useful(sled, next.leg.heading, camp) { useful.push(id) }
   }
 
-  // Fuel goes last, so that the search can stop as soon as there's enough of it.
-  useful.sort_by(id => (next.sleds[id].cargo is :fuel, -next.sleds[id].amount))
+  useful.sort_by(id => -next.sleds[id].amount)
   useful
 }
 
@@ -128,15 +130,14 @@ fn is_useful(sled: Sled, heading: route.Heading, camp: Camp) -> Bool {
   sled.is_at(camp) and is_wanted and sled.amount > 0 and not can_be_refilled(sled, camp)
 }
 
-fn can_be_refilled(sled: Sled, camp: Camp) -> Bool {
-  camp == route.station and sled.cargo is :fuel and sled.is_at(camp)
-}
+fn can_be_refilled(sled: Sled, camp: Camp) -> Bool { sled.cargo is :fuel and sled.is_at(camp) }
 
 fn tank_at(train: [Sled], camp: Camp, unloaded: Size) -> Tank {
-  if camp != route.station { return Tank {} }
+  is_real = camp == route.station
   Tank {
-    drums: unloaded + sleds.in_reach(train, camp, :fuel),
+    drums: sleds.in_reach(train, camp, :fuel) + if is_real { unloaded } else { 0 },
     empty_sleds: train.count(sled => can_be_refilled(sled, camp)),
+    is_real,
   }
 }
 
@@ -208,8 +209,9 @@ fn can_fuel(edit trial: Plan, open: Size, tank: Tank) -> Bool {
       if leads_to(old trial, [], open, tank, goal) { min(goal.shares[open - 1].drums, 80) < drums }
     }
 
+    rest = Tank { ..tank, drums: tank.drums - drums, empty_sleds: tank.empty_sleds - 1 }
+    if not rest.can_be_left() { continue }
     trial.sleds.push(Sled { cargo: :fuel, amount: drums, place: hauls[open - 1] })
-    rest = Tank { drums: tank.drums - drums, empty_sleds: tank.empty_sleds - 1 }
 
     // Another sled on the same haul is dead weight unless this one is full.
     still_open = if drums == Cargo.fuel.capacity { open } else { open - 1 }

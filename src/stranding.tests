@@ -21,7 +21,7 @@ fn plan_with(leg: Leg, fuel: [Drums], food: Crates, handover: Size = 0) -> Plan 
 }
 
 // Tries every place for every sled, with no shortcuts.
-fn can_leave_slowly(next: Plan) -> Bool {
+fn can_hitch_slowly(next: Plan) -> Bool {
   var places: List<Place> = [:parked(here)]
   for tractor in Tractor.all {
     for trip in Trip.all { places.push(:hitched(tractor, trip)) }
@@ -37,6 +37,19 @@ fn can_leave_slowly(next: Plan) -> Bool {
 
       if trial.refusal() is none { return true }
     }
+  }
+
+  false
+}
+
+// The same for every way of pouring between the fuel sleds of `plan_with`, if it has two.
+fn can_leave_slowly(next: Plan) -> Bool {
+  [_, _, one, other] = next.sleds else return can_hitch_slowly(next)
+  drums = one.amount + other.amount
+  var poured = copy next
+  for lighter in max(drums - 80, 0)..=drums / 2 {
+    (poured.sleds[2].amount, poured.sleds[3].amount) = (lighter, drums - lighter)
+    if can_hitch_slowly(poured) { return true }
   }
 
   false
@@ -127,7 +140,6 @@ test "a depot in another camp is no help" {
   expect not can_leave(next, here)
 }
 
-// This is the search's worst case, since nearly every sled is needed and any tractor can take it.
 test "a few drums on each of many sleds are searched in good time" {
   leg = Leg { km: 90, snow: :deep, slope: :flat, heading: :home }
   var answers = List<Bool>()
@@ -140,8 +152,43 @@ test "a few drums on each of many sleds are searched in good time" {
     answers.push(can_leave(next, here))
   }
 
-  // With 5 on each there are 35 drums, and hauling them all burns 36 at best.
-  expect answers == [false, false, false, true]
+  // With 5 on each there are 35 drums. Hauling all the sleds burns 36, so they have to be poured.
+  expect answers == [false, false, true, true]
+}
+
+// This is the search's worst case: a long climb with the hut and every food sled, and a drum too few.
+// more.
+test "the ways of pouring are searched in good time" {
+  set_time_limit(120s)
+  var next = plan_with(Leg { km: 90, snow: :hard, slope: :steep }, List.filled(9, 0), 12, 24)
+  for _ in 0..2 {
+    next.sleds.push(Sled { cargo: :food, amount: 10, place: :parked(here) })
+  }
+
+  next.sleds[2].amount = 49
+  expect not can_leave(next, here)
+  next.sleds[3].amount = 1
+  expect can_leave(next, here)
+}
+
+test "fuel that's too heavy to haul can only be left in a tank or on another sled" {
+  // Each tractor has room for a sled with at most 70 drums, and there's no food for a second trip.
+  var next = plan_with(Leg { km: 40, snow: :hard, slope: :flat }, [], 4)
+  for edit sled in next.sleds { sled.place = :hitched(:ox, :first) }
+  for tractor in Tractor.all {
+    while next.limit(tractor, :first) - next.load(tractor, :first) > 80 {
+      next.sleds.push(food_sled(0, :hitched(tractor, :first)))
+    }
+  }
+
+  (tank, can_go) = each(
+    (Tank { drums: 80, empty_sleds: 1, is_real: false }, false),
+    (Tank { drums: 70, empty_sleds: 1, is_real: false }, true),
+    (Tank { drums: 80, empty_sleds: 1, is_real: true }, true),
+    (Tank { drums: 150, empty_sleds: 2, is_real: false }, true),
+    (Tank { drums: 160, empty_sleds: 2, is_real: false }, false),
+  )
+  expect can_complete(edit next, [], tank) == can_go
 }
 
 // The way home from the station, with the hut delivered.
@@ -157,7 +204,7 @@ fn can_leave_station_slowly(leg: Leg, drums: Drums, food: Crates) -> Bool {
     for heavier in lighter..=drums - lighter {
       var next = plan_with(Leg { ..leg, heading: :home }, [lighter, heavier], food)
       next.sleds.retain(sled => sled.cargo is not :hut)
-      if can_leave_slowly(next) { return true }
+      if can_hitch_slowly(next) { return true }
     }
   }
 
@@ -176,17 +223,19 @@ test "at the station, the search and a full enumeration agree on the last drum t
 
 const last_climb = Leg { km: 80, snow: :hard, slope: :steep }
 
-test "sharing fuel between sleds can save a drum, but only the station has a tank to do it with" {
+test "sharing fuel between sleds can save a drum, in any camp, but only the station has a tank" {
   expect can_leave(at_station(last_climb, [16, 0], 12), route.station)
   expect not can_leave(at_station(last_climb, [15, 0], 12), route.station)
   expect not can_leave(at_station(last_climb, [16], 12), route.station)
-  expect not can_leave(plan_with(last_climb.reversed(), [16, 0], 12), here, unloaded: 80)
+  expect can_leave(plan_with(last_climb.reversed(), [16, 0], 12), here)
+  expect not can_leave(plan_with(last_climb.reversed(), [15, 0], 12), here, unloaded: 80)
+  expect not can_leave(plan_with(last_climb.reversed(), [16], 12), here, unloaded: 80)
 }
 
-test "dregs on many sleds can be poured together at the station" {
+test "dregs on many sleds can be poured together in any camp" {
   dregs: List<Drums> = List.filled(9, 2)
   expect can_leave(at_station(last_climb, dregs, 12), route.station)
-  expect not can_leave(plan_with(last_climb.reversed(), dregs, 12), here)
+  expect can_leave(plan_with(last_climb.reversed(), dregs, 12), here)
 }
 
 test "sleds in other camps are no help at the station" {
