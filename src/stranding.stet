@@ -203,8 +203,11 @@ fn can_fuel(edit trial: Plan, open: Size, tank: Tank) -> Bool {
 
   if open == 0 or tank.empty_sleds == 0 or is_hopeless(trial, [], tank) { return false }
 
+  // On the last haul, there's no use in a sled that leaves the convoy short, unless it's full.
+  missing = trial.cost().fuel - sleds.aboard(trial.sleds, :fuel)
+  least = if open == 1 { missing.clamp(1, Cargo.fuel.capacity) } else { 1 }
   most = min(tank.drums, Cargo.fuel.capacity)
-  for drums in reverse 1..most + 1 {
+  for drums in reverse least..most + 1 {
     invariant every goal: Goal {
       if leads_to(old trial, [], open, tank, goal) { min(goal.shares[open - 1].drums, 80) < drums }
     }

@@ -156,8 +156,8 @@ test "a few drums on each of many sleds are searched in good time" {
   expect answers == [false, false, true, true]
 }
 
-// This is the search's worst case: a long climb with the hut and every food sled, and a drum too few.
-// more.
+// This is the search's worst case: a long climb with the hut and every food sled, and a drum too
+// few. more.
 test "the ways of pouring are searched in good time" {
   set_time_limit(120s)
   var next = plan_with(Leg { km: 90, snow: :hard, slope: :steep }, List.filled(9, 0), 12, 24)
