@@ -165,14 +165,15 @@ pub fn Expedition.unload_drum(edit self, id: SledId) {
   require @sleds[id].is_at(@camp())
   proved require @sleds[id].is_at(@camp())
   spec has_tank = (old self).camp() == route.station
-  claim succeeds
-    == ((old @sleds)[id].holds(:fuel) > 0 and (has_tank or sleds.has_room_besides(old @sleds, id)))
+  spec has_room = has_tank or sleds.fullest_with_room(old @sleds, except: id) is not none
+  claim succeeds == (has_room and (old @sleds)[id].holds(:fuel) > 0)
   claim if fails { identical(self, old self) }
   claim @unloaded == old @unloaded + if succeeds and has_tank { 1 } else { 0 }
   claim if has_tank {
     every other, was in old @sleds { other == id or @sleds[other] == was }
   }
 
+  claim if not has_tank { @ledger().delivered == (old self).ledger().delivered }
   claim if succeeds and not has_tank {
     sleds.fullest_with_room(old @sleds, except: id) is some(to)
       and sleds.is_poured(@sleds, old @sleds, id, to)
@@ -198,7 +199,7 @@ pub fn Expedition.reload_drum(edit self, id: SledId) {
   spec has_source = if has_tank {
     old @unloaded > 0
   } else {
-    sleds.has_fuel_besides(old @sleds, id)
+    sleds.emptiest_aboard(old @sleds, :fuel, except: id) is not none
   }
 
   spec sled = (old @sleds)[id]
@@ -209,6 +210,7 @@ pub fn Expedition.reload_drum(edit self, id: SledId) {
     every other, was in old @sleds { other == id or @sleds[other] == was }
   }
 
+  claim if not has_tank { @ledger().delivered == (old self).ledger().delivered }
   claim if succeeds and not has_tank {
     sleds.emptiest_aboard(old @sleds, :fuel, except: id) is some(from)
       and sleds.is_poured(@sleds, old @sleds, from, id)

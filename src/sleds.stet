@@ -86,14 +86,13 @@ pub spec fn is_poured(sleds: [Sled], before: [Sled], from: Int, to: Int) -> Bool
   }
 }
 
-pub spec fn has_room_besides(sleds: [Sled], picked: Int) -> Bool {
-  any id, sled in sleds {
-    id != picked and sled.is_hitched() and sled.cargo is :fuel and sled.amount < 80
-  }
+spec fn can_give(sleds: [Sled], id: Int, cargo: Cargo, except: SledId?) -> Bool {
+  sleds.get(id) is some(sled) and id != except and sled.is_hitched() and sled.holds(cargo) > 0
 }
 
-pub spec fn has_fuel_besides(sleds: [Sled], picked: Int) -> Bool {
-  any id, sled in sleds { id != picked and sled.is_hitched() and sled.holds(:fuel) > 0 }
+spec fn can_take(sleds: [Sled], id: Int, except: SledId) -> Bool {
+  sled = sleds.get(id) else return false
+  id != except and sled.is_hitched() and sled.cargo is :fuel and sled.amount < 80
 }
 
 // Takes `wanted` from the hitched sleds. The emptiest goes first, so that sleds run dry one at a
@@ -124,6 +123,13 @@ pub fn draw(edit sleds: [Sled], cargo: Cargo, wanted: Size) {
 
 // The hitched sled that's drawn from next. Of equal ones, it's the first.
 pub fn emptiest_aboard(sleds: [Sled], cargo: Cargo, except: SledId? = none) -> Size? {
+  claim if result is some(best) { best < sleds.size and can_give(sleds, best, cargo, except) }
+  claim every id, sled in sleds {
+    if can_give(sleds, id, cargo, except) {
+      result is some(best) and (sleds[best].amount, best) <= (sled.amount, id)
+    }
+  }
+
   var emptiest: Size? = none
   for id, sled in sleds {
     if id == except or not sled.is_hitched() or sled.holds(cargo) == 0 { continue }
@@ -136,6 +142,13 @@ pub fn emptiest_aboard(sleds: [Sled], cargo: Cargo, except: SledId? = none) -> S
 
 // The hitched sled that fuel is poured onto next. Of equal ones, it's the first.
 pub fn fullest_with_room(sleds: [Sled], except: SledId) -> Size? {
+  claim if result is some(best) { best < sleds.size and can_take(sleds, best, except) }
+  claim every id, sled in sleds {
+    if can_take(sleds, id, except) {
+      result is some(best) and (sled.amount, best) <= (sleds[best].amount, id)
+    }
+  }
+
   var fullest: Size? = none
   for id, sled in sleds {
     has_room = sled.cargo is :fuel and sled.amount < Cargo.fuel.capacity

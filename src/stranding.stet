@@ -206,6 +206,12 @@ fn can_fuel(edit trial: Plan, open: Size, tank: Tank) -> Bool {
   // On the last haul, there's no use in a sled that leaves the convoy short, unless it's full.
   missing = trial.cost().fuel - sleds.aboard(trial.sleds, :fuel)
   least = if open == 1 { missing.clamp(1, Cargo.fuel.capacity) } else { 1 }
+  prove every goal: Goal {
+    if open == 1 and leads_to(trial, [], open, tank, goal) { goal.shares[0].drums >= missing }
+  } by {
+    the_last_share_is_enough(trial, tank, goal)
+  }
+
   most = min(tank.drums, Cargo.fuel.capacity)
   for drums in reverse least..most + 1 {
     invariant every goal: Goal {

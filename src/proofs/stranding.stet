@@ -12,8 +12,11 @@ spec fn is_way_out(way: Plan, next: Plan, camp: Camp, unloaded: Int) -> Bool {
     and way.forecast == next.forecast
     and sleds.are_rearranged(way.sleds, next.sleds, camp)
     and way.sleds.all(sled => sled.amount <= sled.cargo.capacity)
-    and (camp != route.station
-      or carried(way.sleds, :fuel) <= unloaded + next.sleds.sum(sled => refillable(sled, camp)))
+    and if camp == route.station {
+      refillable_in(way.sleds, camp) <= unloaded + refillable_in(next.sleds, camp)
+    } else {
+      refillable_in(way.sleds, camp) == refillable_in(next.sleds, camp)
+    }
     and way.is_allowed()
 }
 
@@ -37,6 +40,10 @@ spec fn carried(train: [Sled], cargo: Cargo) -> Int { train.sum(sled => carries(
 
 spec fn refillable(sled: Sled, camp: Camp) -> Int {
   if can_be_refilled(sled, camp) { sled.amount } else { 0 }
+}
+
+spec fn refillable_in(train: [Sled], camp: Camp) -> Int {
+  train.sum(sled => refillable(sled, camp))
 }
 
 const no_sled = Sled { cargo: :fuel, amount: 0, place: :parked(0) }
@@ -98,6 +105,8 @@ spec fn can_supply(tank: Tank, open: Int, shares: [Share]) -> Bool {
     and 0 <= open <= 6
     and drums_in(shares) <= tank.drums
     and sleds_in(shares) <= tank.empty_sleds
+    and (tank.is_real
+      or tank.drums - drums_in(shares) <= 80 * (tank.empty_sleds - sleds_in(shares)))
     and every at in 0..6 {
       0 <= shares[at].drums <= 80 * shares[at].sleds and (at < open or shares[at].drums == 0)
     }
@@ -140,10 +149,7 @@ proof fn moves_give_a_way_out(journey: Expedition, later: Expedition) {
     is_way_out(way, next, journey.camp(), journey.unloaded)
   }
 
-  camp = journey.camp()
-  if camp == route.station {
-    depots_stay_out_of_reach(later.sleds, journey.sleds, journey.sleds.size)
-  }
+  depots_stay_out_of_reach(later.sleds, journey.sleds, journey.camp(), journey.sleds.size)
 }
 
 // Nor can they hitch more for a wait.
@@ -154,32 +160,26 @@ proof fn moves_hitch_what_is_in_reach(journey: Expedition, later: Expedition) {
 
   (camp, size) = (journey.camp(), journey.sleds.size)
   aboard_is_carried(later.sleds)
-  cargo_comes_from_reach(later.sleds, journey.sleds, camp, :food, size)
-  if camp == route.station {
-    depots_stay_out_of_reach(later.sleds, journey.sleds, size)
-    prove journey.sleds.sum(sled => refillable(sled, camp))
-      == sleds.in_reach(journey.sleds, camp, :fuel)
-  } else {
-    cargo_comes_from_reach(later.sleds, journey.sleds, camp, :fuel, size)
-  }
+  food_comes_from_reach(later.sleds, journey.sleds, camp, size)
+  depots_stay_out_of_reach(later.sleds, journey.sleds, camp, size)
+  prove carried(later.sleds, :fuel) <= refillable_in(later.sleds, camp)
+  prove refillable_in(journey.sleds, camp) == sleds.in_reach(journey.sleds, camp, :fuel)
 }
 
-proof fn cargo_comes_from_reach(way: [Sled], before: [Sled], camp: Camp, cargo: Cargo, count: Int) {
+proof fn food_comes_from_reach(way: [Sled], before: [Sled], camp: Camp, count: Int) {
   require sleds.are_rearranged(way, before, camp), 0 <= count <= before.size <= sleds.sled_count
-  require camp != route.station or cargo is not :fuel
-  claim carried(way[..count], cargo) <= sleds.in_reach(before[..count], camp, cargo)
+  claim carried(way[..count], :food) <= sleds.in_reach(before[..count], camp, :food)
 
-  if count > 0 { cargo_comes_from_reach(way, before, camp, cargo, count - 1) }
+  if count > 0 { food_comes_from_reach(way, before, camp, count - 1) }
 }
 
-// The fuel that isn't hitched includes all that was out of reach.
-proof fn depots_stay_out_of_reach(way: [Sled], before: [Sled], count: Int) {
-  require sleds.are_rearranged(way, before, route.station), 0 <= count <= before.size
-  claim sleds.total(way[..count], :fuel) - carried(way[..count], :fuel)
-    >= sleds.total(before[..count], :fuel)
-      - before[..count].sum(sled => refillable(sled, route.station))
+// As much fuel is out of reach as before.
+proof fn depots_stay_out_of_reach(way: [Sled], before: [Sled], camp: Camp, count: Int) {
+  require sleds.are_rearranged(way, before, camp), 0 <= count <= before.size
+  claim sleds.total(way[..count], :fuel) - refillable_in(way[..count], camp)
+    == sleds.total(before[..count], :fuel) - refillable_in(before[..count], camp)
 
-  if count > 0 { depots_stay_out_of_reach(way, before, count - 1) }
+  if count > 0 { depots_stay_out_of_reach(way, before, camp, count - 1) }
 }
 
 // The useful sleds among the first `count`, before they're sorted.
@@ -243,10 +243,9 @@ proof fn search_starts_right(
   prove next.sleds[..size] == next.sleds
   prove is_same_leg(trial, way)
   shares_are_sound(next, camp, unloaded, way, size)
-  prove next.sleds.sum(sled => refillable(sled, camp))
-    == if camp == route.station { sleds.in_reach(next.sleds, camp, :fuel) } else { 0 }
-  prove camp == route.station
-    or tank.empty_sleds == next.sleds.count(sled => can_be_refilled(sled, camp))
+  the_rest_is_on_parked_sleds(next, camp, unloaded, way, size)
+  prove refillable_in(next.sleds, camp) == sleds.in_reach(next.sleds, camp, :fuel)
+  prove tank.empty_sleds == next.sleds.count(sled => can_be_refilled(sled, camp))
   prove every at in 0..6 { goal.shares[at] == share_of(way.sleds, camp, hauls[at]) } by { cases at }
   prove every at in 0..6 { 0 <= goal.shares[at].drums <= 80 * goal.shares[at].sleds } by {
     share_fits_its_sleds(way.sleds, camp, hauls[at])
@@ -300,12 +299,27 @@ proof fn share_fits_its_sleds(train: [Sled], camp: Camp, haul: Place) {
 
 proof fn shares_are_sound(next: Plan, camp: Camp, unloaded: Int, way: Plan, count: Int) {
   require is_way_out(way, next, camp, unloaded), 0 <= count <= next.sleds.size
-  claim drums_in(shares_of(way.sleds[..count], camp))
-    == if camp == route.station { carried(way.sleds[..count], :fuel) } else { 0 }
-  claim sleds_in(shares_of(way.sleds[..count], camp))
-    <= next.sleds[..count].count(sled => can_be_refilled(sled, camp))
+  claim drums_in(shares_of(way.sleds[..count], camp)) == carried(way.sleds[..count], :fuel)
+  claim sleds_in(shares_of(way.sleds[..count], camp)) == hitched_fuel_sleds(way.sleds[..count])
 
   if count > 0 { shares_are_sound(next, camp, unloaded, way, count - 1) }
+}
+
+spec fn hitched_fuel_sleds(train: [Sled]) -> Int {
+  train.count(sled => sled.is_hitched() and sled.cargo is :fuel)
+}
+
+proof fn the_rest_is_on_parked_sleds(next: Plan, camp: Camp, unloaded: Int, way: Plan, count: Int) {
+  require is_way_out(way, next, camp, unloaded), 0 <= count <= next.sleds.size
+
+  spec in_camp = next.sleds[..count].count(sled => can_be_refilled(sled, camp))
+  claim 0
+    <= refillable_in(way.sleds[..count], camp) - carried(way.sleds[..count], :fuel)
+    <= 80 * (in_camp - hitched_fuel_sleds(way.sleds[..count]))
+
+  if count > 0 {
+    the_rest_is_on_parked_sleds(next, camp, unloaded, way, count - 1)
+  }
 }
 
 proof fn loads_fit_at_first(
@@ -339,7 +353,7 @@ proof fn cargo_adds_up_at_first(
 ) {
   require is_way_out(way, next, camp, unloaded), 0 <= count <= next.sleds.size
   claim cargo_to_come(way.sleds, useful_among(next, camp, count), cargo)
-    == if cargo is :fuel and camp == route.station { 0 } else { carried(way.sleds[..count], cargo) }
+    == if cargo is :fuel { 0 } else { carried(way.sleds[..count], cargo) }
 
   prove sleds.aboard(way.sleds, :hut) == carried(way.sleds, :hut)
 
@@ -394,6 +408,7 @@ proof fn filling_keeps_the_goal(
   require after.sleds
     == before.sleds + [Sled { cargo: :fuel, amount: drums, place: hauls[open - 1] }]
   require rest.drums == tank.drums - drums, rest.empty_sleds == tank.empty_sleds - 1
+  require rest.is_real == tank.is_real
   claim leads_to(
     after,
     [],
@@ -408,6 +423,16 @@ proof fn nothing_to_add_is_allowed(trial: Plan, open: Int, tank: Tank, goal: Goa
   claim if open == 0 or tank.empty_sleds == 0 { trial.is_allowed() }
 
   prove if open == 0 or tank.empty_sleds == 0 { drums_in(goal.shares) == 0 }
+
+  aboard_is_carried(trial.sleds)
+  aboard_is_carried(goal.way.sleds)
+  lighter_is_no_worse(trial, goal.way)
+}
+
+// The last haul's share makes up all that the trial is short of.
+proof fn the_last_share_is_enough(trial: Plan, tank: Tank, goal: Goal) {
+  require leads_to(trial, [], 1, tank, goal)
+  claim sleds.aboard(trial.sleds, :fuel) + goal.shares[0].drums >= trial.fuel_needed()
 
   aboard_is_carried(trial.sleds)
   aboard_is_carried(goal.way.sleds)
