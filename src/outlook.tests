@@ -145,11 +145,26 @@ test "every route can be won by trusting the outlook, and depots pay" {
   expect in_sound_range >= 900  // README.md gives this range.
 }
 
-// Drives south, leaving depots at random. Returns false if that loses the game on the way.
-fn wander_south(edit journey: Expedition, edit rng: random.Rng) -> Bool {
+// Pours a few drums or many off one of the hitched sleds, or onto it.
+fn pour_at_random(edit journey: Expedition, edit rng: random.Rng) {
+  (id, is_off) = (rng.below(sleds.sled_count), rng.below(3) > 0)
+  if not journey.sleds[id].is_hitched() { return }
+  for _ in 0..rng.below(Cargo.fuel.capacity) {
+    {
+      if is_off { journey.unload_drum(id) } else { journey.reload_drum(id) }
+    } catch _ {
+      return
+    }
+  }
+}
+
+// Drives south, pouring and leaving depots at random. Returns false if that loses the game on the
+// way.
+fn wander_south(edit journey: Expedition, edit rng: random.Rng, pours_per_camp: Size) -> Bool {
   keeps_empties = rng.below(4) > 0
   one_in = 1 + rng.below(20)
   while journey.stage() < route.leg_count {
+    for _ in 0..pours_per_camp { pour_at_random(edit journey, edit rng) }
     var wanted = List<sleds.SledId>()
     for id, sled in copy journey.sleds {
       if not sled.is_hitched() { continue }
@@ -210,10 +225,11 @@ fn expect_to_get_home(take journey: Expedition, stormy_route: route.RouteNumber?
 test "a crew that's told that it has enough gets home, wherever its fuel is and whatever the weather" {
   set_time_limit(120s)
   var rng = random.new(each(0, 1, 2, 16)), journeys = 0
+  pours_per_camp = each(0, 4)
   stormy_route = weather.routes_with(30, "S")[0]
   for number in 1..=route.route_count {
     var journey = Expedition.new(number)
-    if not wander_south(edit journey, edit rng) { continue }
+    if not wander_south(edit journey, edit rng, pours_per_camp) { continue }
     if not take_just_enough(edit journey, edit rng) { continue }
 
     expect_to_get_home(journey, none)
