@@ -37,6 +37,10 @@ fn main() {
   wait_for(terminal, edit screen, "Cost: 51 fuel")
   terminal.add("y".bytes)
   wait_for(terminal, edit screen, "51 burned")
+
+  // Pour 10 drums off the Ox's last sled, onto the one that the leg drew from.
+  terminal.add("\x1b[DU".bytes)
+  wait_for(terminal, edit screen, "[39] [80] [80] [70]")
   terminal.add("qy".bytes)
 
   // Read to the end, since it can't end while the terminal's buffer is full.
