@@ -32,7 +32,7 @@ ground and weather. Nothing is saved.
 | `1` `2` `3` | Hitch the sled to that tractor, or move the tractor to that place in the convoy |
 | `d` | Leave the sled as a depot, or deliver it at the station |
 | `t` | Haul the sled on a second trip, or on the first again |
-| `u` `U` `l` `L` | At the station, unload or load 1 or 10 drums |
+| `u` `U` `l` `L` | Pour 1 or 10 drums off the sled (`u` `U`) or onto it (`l` `L`) |
 | Enter, then `y` | See the leg's cost, and drive it |
 | `w`, then `y` | See the cost of a day in camp, and wait it out |
 | `n` `?` `q` | New game, help, quit |
@@ -47,6 +47,10 @@ ground and weather. Nothing is saved.
 - If there's a storm today or in the next three days, you can wait a day for 3 drums and 2 crates.
 - Weight burns fuel. Drop empty sleds, and leave fuel and food in depots for the way home. The
   figures marked `←` estimate what that will take, with a storm on every day beyond the forecast.
+- Pour to leave just the fuel that you want to. The picked sled may be hitched or in this camp's
+  depot. `u` fills the other hitched fuel sleds, the fullest first, and `l` drains them, the emptiest
+  first. It's free, but it can overload a tractor. Food can't be moved from sled to sled.
+- At the station, those keys deliver fuel into its tank and take it back.
 - From the station on, the margin marked `if calm` supposes that those days are calm. It's a gamble,
   and only the cautious margin is a promise.
 - The hut goes all the way south, and stays at the station with 24 crates of food. The crew eats
@@ -72,13 +76,17 @@ nothing of how it's drawn.
 - No move changes a sled that was left in another camp, or can even name one, and driving takes
   nothing from a parked one. No hitched sled is lost on the way.
 - Between legs, a sled stays in its camp and keeps its load, except for what a wait takes and fuel
-  that goes through the station's tank. No sled is ever overfilled.
+  that's poured or goes through the station's tank. No sled is ever overfilled.
+- Pouring never makes, loses or delivers a drum, takes no time, and moves no sled. Each drum goes
+  between the picked sled and the fullest other hitched one with room, or the emptiest with fuel. It's
+  refused just if there's no such sled, or the picked one can't give or take it, and then it changes
+  nothing.
 - Behind others, a tractor's limit is never lower than it would be in front, and its first trip never
   burns more. More weight never burns less, and worse ground never raises a limit. A storm
   never raises a limit or lowers a burn.
 - A crew is only told that it can't drive today if no moves in that camp could make the next leg
-  drivable. That includes every way of sharing fuel between sleds through the station's tank. It's
-  only called stranded if no moves would let it wait either.
+  drivable. That includes every way of sharing fuel between sleds, by pouring or through the
+  station's tank. It's only called stranded if no moves would let it wait either.
 
 ## What's only tested
 - The figures themselves: how snow, storms, slope and order set the effort from which a limit and a
@@ -93,13 +101,14 @@ nothing of how it's drawn.
   another day's forecast directly.
 - A journey that's under way isn't given up without a question, except by Ctrl-C.
 - A crew that can't go on is told so, and one that's told that it can only wait really can. The
-  search is compared with trying every arrangement of a few sleds, and at the station, every way of
-  sharing fuel between two.
+  search is compared with trying every arrangement of a few sleds, and every way of sharing fuel
+  between two.
 - The estimate of the way home. A test player who trusts it, and knows only the forecast, wins all
   999 routes without waiting. It scores 140 to 200 on over 900 of them. It also gets home with just
   enough fuel by the cautious margin, spread over its sleds and depots at random, even if every day
   beyond the forecast is a storm.
-- The emptiest sled is drawn from first.
+- A leg or a wait draws from the emptiest sled first, and pouring breaks a tie the same way.
+- How many drums each key pours, and which reason is given when it can't.
 
 ## What's checked as the game runs
 A leg or a wait is only accepted while the convoy isn't home and it's allowed. An arrow key checks
