@@ -44,8 +44,6 @@ fn could_wait(journey: Expedition) -> Bool {
       sleds.aboard(later.sleds, :fuel) <= journey.fuel_in_reach()
         and sleds.aboard(later.sleds, :food) <= food
     }
-  } by {
-    moves_hitch_what_is_in_reach(journey, later)
   }
 
   waiting.refusal(journey.forecast(), journey.fuel_in_reach(), food) is none

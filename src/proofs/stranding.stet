@@ -152,27 +152,6 @@ proof fn moves_give_a_way_out(journey: Expedition, later: Expedition) {
   depots_stay_out_of_reach(later.sleds, journey.sleds, journey.camp(), journey.sleds.size)
 }
 
-// Nor can they hitch more for a wait.
-proof fn moves_hitch_what_is_in_reach(journey: Expedition, later: Expedition) {
-  require later.is_rearranged_from(journey)
-  claim sleds.aboard(later.sleds, :fuel) <= journey.fuel_in_reach()
-  claim sleds.aboard(later.sleds, :food) <= sleds.in_reach(journey.sleds, journey.camp(), :food)
-
-  (camp, size) = (journey.camp(), journey.sleds.size)
-  aboard_is_carried(later.sleds)
-  food_comes_from_reach(later.sleds, journey.sleds, camp, size)
-  depots_stay_out_of_reach(later.sleds, journey.sleds, camp, size)
-  prove carried(later.sleds, :fuel) <= refillable_in(later.sleds, camp)
-  prove refillable_in(journey.sleds, camp) == sleds.in_reach(journey.sleds, camp, :fuel)
-}
-
-proof fn food_comes_from_reach(way: [Sled], before: [Sled], camp: Camp, count: Int) {
-  require sleds.are_rearranged(way, before, camp), 0 <= count <= before.size <= sleds.sled_count
-  claim carried(way[..count], :food) <= sleds.in_reach(before[..count], camp, :food)
-
-  if count > 0 { food_comes_from_reach(way, before, camp, count - 1) }
-}
-
 // As much fuel is out of reach as before.
 proof fn depots_stay_out_of_reach(way: [Sled], before: [Sled], camp: Camp, count: Int) {
   require sleds.are_rearranged(way, before, camp), 0 <= count <= before.size
