@@ -77,10 +77,10 @@ nothing of how it's drawn.
   nothing from a parked one. No hitched sled is lost on the way.
 - Between legs, a sled stays in its camp and keeps its load, except for what a wait takes and fuel
   that's poured or goes through the station's tank. No sled is ever overfilled.
-- Pouring never makes, loses or delivers a drum, takes no time, and moves no sled. Each drum goes
-  between the picked sled and the fullest other hitched one with room, or the emptiest with fuel. It's
-  refused just if there's no such sled, or the picked one can't give or take it, and then it changes
-  nothing.
+- Away from the station, pouring never makes, loses or delivers a drum, takes no time, and moves no
+  sled. A drum goes from the picked sled to the fullest other hitched one with room, or to it from the
+  emptiest with fuel. It's refused just if there's no such sled, or the picked one can't give or take
+  it, and then nothing changes.
 - Behind others, a tractor's limit is never lower than it would be in front, and its first trip never
   burns more. More weight never burns less, and worse ground never raises a limit. A storm
   never raises a limit or lowers a burn.
