@@ -58,35 +58,37 @@ ground and weather. Nothing is saved.
 - A crew that can neither drive nor wait is stranded, and scores nothing.
 
 ## What's proved
-These hold for every route and every sequence of moves. They stop at the game's state, and say
-nothing of how it's drawn.
+These hold for every route and every sequence of moves. They're about the moves themselves. Which
+move a key makes, on which sled, and what the screen shows are only tested. The proofs also don't
+rule out that a bug stops a move before it's made.
 - The fuel aboard, in depots, delivered and burned always adds up to the 720 drums of the start.
 - No leg is driven with a tractor over its limit, on either trip. The load counts every sled behind
   it and all that's on them.
 - A leg takes exactly the fuel and food that were worked out for it beforehand, and no later move
-  changes that record. The cost counts every tractor's burn on both trips, and 2 crates a day, over
-  the ground between this camp and the next. The station takes its 24 crates once.
-- The forecast is never wrong: when a day comes, it's as every earlier forecast had it. A leg is
-  stormy just if one of its days has a storm, and its limits and burns are those of that weather.
-- A wait is taken just if there's a storm today or in the next three days, and the hitched sleds hold
-  enough. It takes a day, 3 drums and 2 crates, and leaves the hitching, the depots and the station's
-  tank as they were. Otherwise it changes nothing.
-- A leg is driven if its loads, hut, fuel and food allow it. Otherwise it changes nothing, and the
-  reason for refusing it is a true one.
-- No move changes a sled that was left in another camp, or can even name one, and driving takes
-  nothing from a parked one. No hitched sled is lost on the way.
+  changes that cost. It counts every tractor's burn on both trips, and 2 crates a day. The station
+  takes its 24 crates once.
+- The forecast is never wrong. A leg is stormy if any of its days has a storm, and calm otherwise,
+  and its limits and burns are those of its own ground in that weather.
+- You can wait if there's a storm today or in the next three days and the hitched sleds hold enough,
+  and at no other time. A wait takes a day, 3 drums and 2 crates, and leaves the hitching, the depots
+  and the station's tank as they were.
+- You can drive if the loads, hut, fuel and food allow it, and at no other time. The reason for
+  refusing a leg is a true one.
+- A refused leg, wait or pour changes nothing.
+- A sled that was left in another camp can't be picked or changed. Driving takes nothing from a
+  depot, and loses no hitched sled.
 - Between legs, a sled stays in its camp and keeps its load, except for what a wait takes and fuel
   that's poured or goes through the station's tank. No sled is ever overfilled.
 - Away from the station, pouring never makes, loses or delivers a drum, takes no time, and moves no
-  sled. A drum goes from the picked sled to the fullest other hitched one with room, or to it from the
-  emptiest with fuel. It's refused just if there's no such sled, or the picked one can't give or take
-  it, and then nothing changes.
+  sled. A drum poured off a sled goes to the fullest other hitched fuel sled with room. One poured
+  onto it comes from the emptiest that has any. A pour is only refused if there's no such sled, or if
+  this one can't give or take a drum.
 - Behind others, a tractor's limit is never lower than it would be in front, and its first trip never
-  burns more. More weight never burns less, and worse ground never raises a limit. A storm
-  never raises a limit or lowers a burn.
-- A crew is only told that it can't drive today if no moves in that camp could make the next leg
-  drivable. That includes every way of sharing fuel between sleds, by pouring or through the
-  station's tank. It's only called stranded if no moves would let it wait either.
+  burns more. More weight never burns less, and worse ground never raises a limit. A storm never
+  raises a limit or lowers a burn.
+- The game only decides that a crew can't drive today if no moves in that camp would let it. That
+  includes every way of sharing fuel between sleds, by pouring or through the station's tank. The
+  crew is only stranded if no moves would let it wait either.
 
 ## What's only tested
 - The figures themselves: how snow, storms, slope and order set the effort from which a limit and a
