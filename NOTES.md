@@ -6,7 +6,8 @@ None.
 ## Rules that must always hold
 1. Every drum of fuel is aboard, in a depot, delivered or burned. None appears, and none vanishes.
 2. No tractor pulls more than its limit for that snow, slope and weather, on either trip.
-3. A leg or a wait costs exactly what I was shown before I committed, and that cost never changes afterward.
+3. A leg or a wait costs exactly what I was shown before I committed, and that cost never changes
+   afterward. Looking at one changes nothing.
 4. What I leave in a depot stays there, untouched, until I come back for it.
 5. Following a packed trail is never harder than breaking it.
 6. Every route can be won knowing only the forecast, and I'm never told that I'm stranded while I
@@ -15,6 +16,8 @@ None.
    weather.
 8. The forecast is never wrong, and nothing on the screen gives away the weather beyond it.
 9. Pouring never makes, loses or delivers a drum, and never puts more than 80 on a sled.
+10. After a wait, the cautious fuel figure is never worse than its dialog showed, and the food margin
+    is exactly what it showed.
 
 ## Other rules
 - The convoy can't turn back before the station, and no tractor can be left behind.
@@ -50,6 +53,10 @@ None.
   them calm. For those it supposes the best order, no second trips, and that empty sleds are dropped,
   and it allows about a drum a leg extra. It counts the sleds that the fuel is really on, and
   supposes no more pouring.
+- A wait's dialog gives that estimate a day later, with the wait's fuel and food taken from the sleds
+  that would pay them. The day that tomorrow's forecast will add is still beyond the forecast. A
+  shortage there is marked, but doesn't stop the wait. The dialog leaves the forecast and today's
+  estimate in view.
 - The ending marks the stormy legs, and totals any waiting. The top three verdicts begin at 130, 170
   and 200.
 - A leg or a wait can't be undone. In a window under 80 by 24, the game takes no moves.
