@@ -4,7 +4,7 @@
 import ./expedition { Expedition }
 import ./plan { Plan }
 import ./route { Camp, Leg }
-import ./sleds { Amount, Cargo }
+import ./sleds { Amount, Cargo, Sled }
 import ./tractors { Tractor }
 import ./weather { Sky }
 
@@ -14,24 +14,30 @@ const food_per_leg = plan.days_per_trip * plan.crates_per_day
 // later camp, given the depots. `burns[camp]` is the fuel for the leg that comes back to that camp.
 pub data WayHome { fuel: Int = 0, food: Int = 0, burns: List<Int> = [] }
 
-// Works back from the coast, since fuel for a later leg is weight on an earlier one. Days beyond
-// the forecast are taken to be `unseen`, so the figures are only a promise if that's a storm.
+// Days beyond the forecast are taken to be `unseen`, so the figures are only a promise if that's a
+// storm.
 pub fn way_home(journey: Expedition, unseen: Sky = :storm) -> WayHome {
   next = journey.plan() else return WayHome {}
-  (next_cost, forecast) = (next.cost(), journey.forecast())
+  way_home_by(journey, next, unseen)
+}
+
+// Works back from the coast, since fuel for a later leg is weight on an earlier one. The sleds and
+// the forecast are those of `next`, and the journey only gives the ground and the stage.
+fn way_home_by(journey: Expedition, next: Plan, unseen: Sky) -> WayHome {
+  next_cost = next.cost()
   start = route.camp_at(max(journey.stage(), route.leg_count))
   var way = WayHome {}
   for camp in route.coast..start {
-    fuel_on_arrival = max(way.fuel - sleds.parked_at(journey.sleds, camp, :fuel), 0)
-    way.food = max(way.food - sleds.parked_at(journey.sleds, camp, :food), 0) + food_per_leg
+    fuel_on_arrival = max(way.fuel - sleds.parked_at(next.sleds, camp, :fuel), 0)
+    way.food = max(way.food - sleds.parked_at(next.sleds, camp, :food), 0) + food_per_leg
     legs_before = route.last_stage - 1 - camp - journey.stage()
     burn = if legs_before == 0 {
       next_cost.fuel
     } else {
       days_before = next_cost.days + (legs_before - 1) * plan.days_per_trip
-      sky = weather.sky_over(forecast, days_before, plan.days_per_trip, unseen)
+      sky = weather.sky_over(next.forecast, days_before, plan.days_per_trip, unseen)
       leg = journey.route.legs[camp].reversed()
-      later_burn(leg, sky, fuel_on_arrival, fuel_sleds_passed(journey, start, camp), way.food)
+      later_burn(leg, sky, fuel_on_arrival, fuel_sleds_passed(next.sleds, start, camp), way.food)
     }
 
     way.fuel = fuel_on_arrival + burn
@@ -52,8 +58,8 @@ fn later_burn(leg: Leg, sky: Sky, fuel_on_arrival: Int, fuel_sleds: [Amount], fo
 }
 
 // The drums on each sled that's hitched now, or is picked up between these camps, fullest first.
-fn fuel_sleds_passed(journey: Expedition, from: Camp, to: Camp) -> List<Amount> {
-  journey.sleds
+fn fuel_sleds_passed(train: [Sled], from: Camp, to: Camp) -> List<Amount> {
+  train
     .filter(sled => sled.is_hitched() or (sled.place is :parked(camp) and to < camp < from))
     .map(sled => sled.holds(:fuel))
     .filter(drums => drums > 0)
@@ -95,17 +101,28 @@ pub fn Spare.is_short(self) -> Bool { @food < 0 or (@fuel is some(drums) and dru
 
 // Takes the next leg as it's hitched, and supposes that no later one needs a second trip.
 pub fn spare(journey: Expedition, next: Plan, unseen: Sky = :storm) -> Spare {
-  way = way_home(journey, unseen)
+  way = way_home_by(journey, next, unseen)
   second_trip_food = next.cost().food - food_per_leg
-  food = sleds.aboard(journey.sleds, :food) - way.food - second_trip_food
+  food = sleds.aboard(next.sleds, :food) - way.food - second_trip_food
   match next.leg.heading {
     :south => {
       legs_left = route.leg_count - journey.stage()
       Spare { fuel: none, food: food - legs_left * food_per_leg - expedition.station_food }
     }
-    :home => Spare { fuel: sleds.aboard(journey.sleds, :fuel) - way.fuel, food }
+    :home => Spare { fuel: sleds.aboard(next.sleds, :fuel) - way.fuel, food }
   }
 }
 
 // The spare fuel if every day beyond the forecast is calm, which is no promise.
-pub fn gamble(journey: Expedition, next: Plan) -> Int? { spare(journey, next, unseen: :calm).fuel }
+fn gamble(journey: Expedition, next: Plan) -> Int? { spare(journey, next, unseen: :calm).fuel }
+
+// All that the player is told of the way home. `way` and `spare` are the cautious figures.
+pub data Estimate { way: WayHome, spare: Spare, gamble: Int? }
+
+pub fn today(journey: Expedition, next: Plan) -> Estimate {
+  Estimate {
+    way: way_home_by(journey, next, :storm),
+    spare: spare(journey, next),
+    gamble: gamble(journey, next),
+  }
+}

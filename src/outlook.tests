@@ -67,7 +67,7 @@ fn counted_skies(journey: Expedition, unseen: Sky) -> Text {
   var skies = List<Text>()
   for camp, burn in burns {
     (leg, food) = (journey.route.legs[camp].reversed(), 4 * (camp + 1))
-    fuel_sleds = fuel_sleds_passed(journey, burns.size, camp)
+    fuel_sleds = fuel_sleds_passed(journey.sleds, burns.size, camp)
     (calm, stormy) = if leg == next.leg {
       (
         Plan { ..next, forecast: weather.all_calm }.cost().fuel,

@@ -6,7 +6,7 @@ import ./app { App }
 import ./chart
 import ./expedition { Expedition }
 import ./help
-import ./outlook
+import ./outlook { Estimate }
 import ./paint
 import ./plan { Plan }
 import ./report
@@ -95,7 +95,7 @@ fn camp(edit state: App, next: Plan) {
   ui.canvas(height: :fixed(yard.height), (edit frame) => yard.draw(edit frame, state, next))
   status(state, next)
   ui.canvas(height: :fixed(1), (edit frame) => draw_ledger(edit frame, state.journey))
-  way_home(state.journey, next, " ← ", outlook.gamble(state.journey, next))
+  way_home_line(outlook.today(state.journey, next))
   ui.label(
     " ←↑↓→ pick  1-3 move  d leave  t 2nd  Enter drive  w wait  n new  ? help  q quit",
     style: paint.faint,
@@ -148,8 +148,7 @@ fn departure(edit state: App, next: Plan) {
       ui.label("You deliver {words.drums(state.journey.ledger().delivered)}, for good.")
     }
 
-    way_home(state.journey, next, "")
-    if outlook.gamble(state.journey, next) is some(fuel) { ui.label(words.gamble(fuel)) }
+    way_home_in_dialog(outlook.today(state.journey, next))
     ui.separator()
     if ui.is_pressed(:char('y'), help: "drive") { state.drive() }
     if ui.is_pressed(:escape, help: "not yet") or ui.is_pressed(:char('n')) { state.dialog = none }
@@ -197,10 +196,19 @@ fn status(state: App, next: Plan) {
   ui.label(" {hint}", style: paint.good)
 }
 
-fn way_home(journey: Expedition, next: Plan, prefix: Str, gamble: Int? = none) {
-  spare = outlook.spare(journey, next)
-  style = if spare.is_short() { paint.bad } else { paint.plain }
-  ui.label("{prefix}{words.way_home(outlook.way_home(journey), spare, gamble)}", style: style)
+fn way_home_line(estimate: Estimate) {
+  sentence = words.way_home(estimate.way, estimate.spare, estimate.gamble)
+  ui.label(" ← {sentence}", style: margin_style(estimate))
+}
+
+// A dialog is narrower, so the gamble has a line of its own.
+fn way_home_in_dialog(estimate: Estimate) {
+  ui.label(words.way_home(estimate.way, estimate.spare, none), style: margin_style(estimate))
+  if estimate.gamble is some(fuel) { ui.label(words.gamble(fuel)) }
+}
+
+fn margin_style(estimate: Estimate) -> Style {
+  if estimate.spare.is_short() { paint.bad } else { paint.plain }
 }
 
 // In a camp, the forecast follows the day, as in "Day 9: calm, then calm calm STORM calm calm".
