@@ -22,11 +22,9 @@ pub fn expect_true_screen(state: App, frame: Frame) {
   journey = state.journey
   screen = rows_of(frame)
   if state.dialog == :departure { return expect_true_departure(journey, screen) }
-  if state.dialog == :wait { return expect_true_wait(screen) }
+  if state.dialog == :wait { return expect_true_wait(journey, frame) }
   if state.dialog is not none { return }
-  expect screen[0]
-    == " SLED TRAINS SOUTH  Route {journey.route.number}  Day {day(journey)}"
-      + if journey.stage() == 12 { "" } else { forecast(journey) }
+  expect screen[0] == title(journey)
   expect_true_chart(journey, frame)
   if state.is_over() { return expect_true_ending(journey, screen) }
 
@@ -167,21 +165,52 @@ fn expect_true_departure(journey: Expedition, screen: [Text]) {
   }
 
   wanted.push(way_home(journey, next, shows_gamble: false))
-  if journey.stage() >= 6 {
-    wanted.push("If it's calm beyond the forecast: about {margin(gamble(journey, next), "fuel")}.")
-  }
-
+  if journey.stage() >= 6 { wanted.push(if_calm(journey, next)) }
   wanted.push("y drive escape not yet")
 
   expect dialog_rows(screen) == wanted
   expect screen.any(row => row.contains("╭ Drive to {name_at(journey.stage() + 1)}? "))
 }
 
-fn expect_true_wait(screen: [Text]) {
-  expect dialog_rows(screen) == ["Cost: 3 fuel, 2 food, 1 day", "y wait escape not now"]
+// Really waits, and then hides the day that the forecast has gained.
+fn expect_true_wait(journey: Expedition, frame: Frame) {
+  var waited = copy journey
+  waited.wait()
+  var at_worst = waited.plan() else panic("it's in a camp"), at_best = copy at_worst
+  (at_worst.forecast[5], at_best.forecast[5]) = (:storm, :calm)
+
+  cautious = way_home(waited, at_worst, shows_gamble: false)
+  var wanted: List<Text> = [
+    "Cost: 3 fuel, 2 food, 1 day",
+    "After the wait, by today's forecast:",
+    cautious,
+  ]
+  if journey.stage() >= 6 { wanted.push(if_calm(waited, at_best)) }
+  wanted.push("y wait escape not now")
+
+  screen = rows_of(frame)
+  expect dialog_rows(screen) == wanted
+  expect shortages_in_dialog(frame) == if cautious.contains("short") { cautious } else { "" }
+
+  // Today's forecast and figures are still there to compare with.
+  next = journey.plan() else panic("it's in a camp")
+  expect screen[0] == title(journey)
+  expect screen[22] == " ← {way_home(journey, next, shows_gamble: true)}"
 }
 
-fn dialog_rows(screen: [Text]) -> List<Text> {
+// The text that's red and bold between a dialog's borders.
+pub fn shortages_in_dialog(frame: Frame) -> Text {
+  marked = frame.runs().map(runs => {
+    runs
+      .filter(run => run.text.contains("│") or (run.style.color == :red and run.style.bold))
+      .map(run => run.text)
+      .join("")
+  })
+
+  dialog_rows(marked).join("")
+}
+
+pub fn dialog_rows(screen: [Text]) -> List<Text> {
   shown = screen.filter_map(row => row.split_text("│").get(1).map(inside => squeezed(inside)))
   shown.filter(row => not row.starts_with("─"))
 }
@@ -280,6 +309,11 @@ fn meets_storm(journey: Expedition, days: Int) -> Bool {
   List.filled_by(days, ahead => day(journey) + ahead).any(date => is_storm_on(journey, date))
 }
 
+fn title(journey: Expedition) -> Text {
+  " SLED TRAINS SOUTH  Route {journey.route.number}  Day {day(journey)}"
+    + if journey.stage() == 12 { "" } else { forecast(journey) }
+}
+
 fn forecast(journey: Expedition) -> Text {
   days = List.filled_by(6, ahead => {
     if is_storm_on(journey, day(journey) + ahead) { "STORM" } else { "calm" }
@@ -304,7 +338,7 @@ fn way_home(journey: Expedition, next: Plan, shows_gamble: Bool) -> Text {
   spare = outlook.spare(journey, next)
   food = margin(spare.food, "food")
   if journey.stage() < 6 {
-    return "Way home: about {outlook.way_home(journey).fuel} fuel from the station. {food}."
+    return "Way home: about {outlook.today(journey, next).way.fuel} fuel from the station. {food}."
   }
 
   (fuel, at_best) = (spare.fuel else panic("it's homeward bound"), gamble(journey, next))
@@ -313,8 +347,12 @@ fn way_home(journey: Expedition, next: Plan, shows_gamble: Bool) -> Text {
   "Way home: about {margin(fuel, "fuel")}{if shows_gamble { aside } else { "" }}, and {food}."
 }
 
+fn if_calm(journey: Expedition, next: Plan) -> Text {
+  "If it's calm beyond the forecast: about {margin(gamble(journey, next), "fuel")}."
+}
+
 fn gamble(journey: Expedition, next: Plan) -> Int {
-  hitched(journey, :fuel) - outlook.way_home(journey, unseen: :calm).fuel
+  outlook.spare(journey, next, unseen: :calm).fuel else panic("it's homeward bound")
 }
 
 fn margin(spare: Int, what: Str) -> Text {

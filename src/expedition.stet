@@ -310,8 +310,7 @@ pub fn Expedition.wait(edit self) {
   }
 
   if @wait_refusal() is some(refusal) { fail refusal }
-  sleds.draw(edit @sleds, :fuel, waiting.cost.fuel)
-  sleds.draw(edit @sleds, :food, waiting.cost.food)
+  waiting.pay(edit @sleds)
   @days_waited += 1
 }
 

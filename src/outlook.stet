@@ -6,6 +6,7 @@ import ./plan { Plan }
 import ./route { Camp, Leg }
 import ./sleds { Amount, Cargo, Sled }
 import ./tractors { Tractor }
+import ./waiting
 import ./weather { Sky }
 
 const food_per_leg = plan.days_per_trip * plan.crates_per_day
@@ -125,4 +126,11 @@ pub fn today(journey: Expedition, next: Plan) -> Estimate {
     spare: spare(journey, next),
     gamble: gamble(journey, next),
   }
+}
+
+// The same a day later, with the wait paid for. It goes by today's forecast alone, since really
+// waiting, even on a copy of the journey, would give away the day that tomorrow's adds.
+pub fn after_wait(journey: Expedition, next: Plan) -> Estimate {
+  cautious = today(journey, waiting.plan_after(next, unseen: :storm))
+  Estimate { ..cautious, gamble: gamble(journey, waiting.plan_after(next, unseen: :calm)) }
 }

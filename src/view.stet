@@ -118,7 +118,7 @@ fn camp(edit state: App, next: Plan) {
   if ui.is_pressed(:char('w')) { state.ask_to_wait() }
   if ui.is_pressed(:char('n')) { state.dialog = :new_game }
   if state.dialog == :departure { departure(edit state, next) }
-  if state.dialog == :wait { wait_dialog(edit state) }
+  if state.dialog == :wait { wait_dialog(edit state, next) }
 }
 
 // Accepting takes another key than asking, so that a held key can't drive a leg unseen.
@@ -156,9 +156,11 @@ fn departure(edit state: App, next: Plan) {
   })
 }
 
-fn wait_dialog(edit state: App) {
-  ui.dialog("wait", "Wait a day in camp?", () => {
+fn wait_dialog(edit state: App, next: Plan) {
+  ui.dialog("wait", "Wait a day in camp?", width: :fixed(68), () => {
     ui.label("Cost: {words.cost(waiting.cost)}", style: paint.strong)
+    ui.label("After the wait, by today's forecast:")
+    way_home_in_dialog(outlook.after_wait(state.journey, next))
     ui.separator()
     if ui.is_pressed(:char('y'), help: "wait") { state.wait() }
     if ui.is_pressed(:escape, help: "not now") or ui.is_pressed(:char('n')) { state.dialog = none }

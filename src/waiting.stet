@@ -1,7 +1,7 @@
 // Sitting tight for a day: what it costs, and when it's allowed.
-import ./plan { Cost }
+import ./plan { Cost, Plan }
 import ./sleds { Sled }
-import ./weather { Forecast }
+import ./weather { Forecast, Sky }
 
 pub const cost = Cost { fuel: 3, food: plan.crates_per_day, days: 1 }
 
@@ -32,6 +32,23 @@ pub fn refusal(forecast: Forecast, fuel: Size, food: Size) -> Refusal? {
   if fuel < cost.fuel { return :short_of_fuel(cost.fuel - fuel) }
   if food < cost.food { return :short_of_food(cost.food - food) }
   none
+}
+
+// The same leg after a wait, as far as today's forecast shows. The day that tomorrow's will add is
+// taken to be `unseen`.
+pub fn plan_after(next: Plan, unseen: Sky) -> Plan {
+  require sleds.aboard(next.sleds, :fuel) >= cost.fuel, sleds.aboard(next.sleds, :food) >= cost.food
+
+  var later = Plan { ..next, forecast: weather.a_day_on(next.forecast, unseen) }
+  pay(edit later.sleds)
+  later
+}
+
+pub fn pay(edit train: [Sled]) {
+  proved require sleds.aboard(train, :fuel) >= cost.fuel, sleds.aboard(train, :food) >= cost.food
+
+  sleds.draw(edit train, :fuel, cost.fuel)
+  sleds.draw(edit train, :food, cost.food)
 }
 
 pub spec fn is_allowed(forecast: Forecast, train: [Sled]) -> Bool {

@@ -1,11 +1,13 @@
 // Waiting out storms, by the keys.
 import ./app { App }
+import ./audit
 import ./expedition { Expedition, food_sled, fuel_sled }
 import ./player { press_on, type_keys }
 import ./route { Route }
 import ./weather
 import ./plan
-import ./sleds
+import ./sleds { Sled }
+import ./tractors { Order, Tractor }
 
 test "on day 1 there's no storm to wait out, and the first leg costs what it always did" {
   var state = App.new(42)
@@ -30,7 +32,7 @@ test "w shows the cost, and only y pays it" {
     food_sled(1),
     food_sled(30),
     fuel_sled(40, :parked(2)),
-    sleds.Sled.full(:hut, :hitched(:ox, :first)),
+    Sled.full(:hut, :hitched(:ox, :first)),
   ]
   var state = app.showing(expedition.in_weather("SS....S", train))
   before = copy state
@@ -123,4 +125,203 @@ test "the ending totals the waiting, so that the page adds up" {
   expect journey.is_home() and journey.log.all(cost => cost.days == 2)
   expect screen.contains("Day 28\n") and screen.contains("Waiting              9     6     3")
   expect screen.contains("{journey.log.sum(cost => cost.fuel) + 9} burned")
+}
+
+fn behind(tractor: Tractor) -> sleds.Place { :hitched(tractor, :first) }
+
+fn in_camp(
+  number: route.RouteNumber,
+  stage: route.Stage,
+  day: weather.Day,
+  order: Order,
+  train: [Sled],
+) -> App {
+  var journey = expedition.staged(Route.new(number), stage, day, train)
+  for position, tractor in order { journey.move_tractor(tractor, position) }
+  app.showing(journey)
+}
+
+fn way_home_line(edit state: App) -> Text { type_keys(edit state, "").text().lines()[22].trim() }
+
+// Opens the wait's dialog, checks what it says of the way home, and closes it again.
+fn expect_after_wait(edit state: App, wanted: [Text], is_short: Bool) {
+  before = copy state
+  frame = type_keys(edit state, "w")
+  rows = audit.dialog_rows(frame.text().lines().map(row => "{row}"))
+  expect rows[1] == "After the wait, by today's forecast:" and rows[2..rows.size - 1] == wanted
+  expect audit.shortages_in_dialog(frame) == if is_short { wanted[0] } else { "" }
+  _ = type_keys(edit state, each("n", "\x1b"))
+  expect state == before
+}
+
+test "the dialog warns of a wait that would lose a safe game" {
+  var state = in_camp(
+    12,
+    8,
+    19,
+    [:elk, :ox, :fox],
+    [
+      food_sled(10, behind(:ox)),
+      fuel_sled(50, behind(:fox)),
+      food_sled(20, behind(:fox)),
+      fuel_sled(9, :parked(1)),
+      fuel_sled(40, :parked(2)),
+    ],
+  )
+  today = way_home_line(edit state)
+  expect today.contains("about 2 fuel to spare") and today.contains("and 14 food to spare")
+  expect_after_wait(
+    edit state,
+    [
+      "Way home: about 6 fuel short, and 12 food to spare.",
+      "If it's calm beyond the forecast: about 6 fuel short.",
+    ],
+    is_short: true,
+  )
+  expect player.wait(edit state).contains("Day 20")
+  expect way_home_line(edit state)
+    == "← Way home: about 6 fuel short (6 short if calm), and 12 food to spare."
+}
+
+test "y still waits, however short it leaves the crew" {
+  var state = in_camp(
+    5,
+    7,
+    21,
+    [:fox, :elk, :ox],
+    [
+      food_sled(16, behind(:fox)),
+      fuel_sled(19, behind(:ox)),
+      fuel_sled(27, :parked(2)),
+      food_sled(10, :parked(3)),
+      fuel_sled(75, :parked(4)),
+    ],
+  )
+  today = way_home_line(edit state)
+  expect today.contains("about 1 fuel to spare") and today.contains("and 6 food to spare")
+  expect_after_wait(
+    edit state,
+    [
+      "Way home: about 2 fuel short, and 4 food to spare.",
+      "If it's calm beyond the forecast: about 2 fuel short.",
+    ],
+    is_short: true,
+  )
+  expect player.wait(edit state).contains("The crew can only wait")
+}
+
+test "the dialog shows when a wait helps" {
+  var state = in_camp(
+    55,
+    10,
+    29,
+    [:elk, :fox, :ox],
+    [
+      food_sled(2, behind(:elk)),
+      fuel_sled(16, behind(:fox)),
+      fuel_sled(19, behind(:fox)),
+      fuel_sled(32, behind(:fox)),
+      food_sled(8, behind(:fox)),
+    ],
+  )
+  today = way_home_line(edit state)
+  expect today.contains("about 12 fuel to spare") and today.contains("and 2 food to spare")
+  expect_after_wait(
+    edit state,
+    [
+      "Way home: about 16 fuel to spare, and 0 food to spare.",
+      "If it's calm beyond the forecast: about 16 fuel to spare.",
+    ],
+    is_short: false,
+  )
+}
+
+test "the day that tomorrow's forecast adds counts as a storm, though it turns out calm" {
+  var state = in_camp(
+    28,
+    7,
+    19,
+    [:elk, :ox, :fox],
+    [
+      fuel_sled(26, behind(:ox)),
+      fuel_sled(40, behind(:fox)),
+      food_sled(20, behind(:fox)),
+      fuel_sled(25, :parked(1)),
+      food_sled(10, :parked(3)),
+      fuel_sled(41, :parked(4)),
+    ],
+  )
+  expect way_home_line(edit state).contains("about 8 fuel to spare")
+  expect_after_wait(
+    edit state,
+    [
+      "Way home: about 3 fuel short, and 8 food to spare.",
+      "If it's calm beyond the forecast: about 10 fuel to spare.",
+    ],
+    is_short: true,
+  )
+  expect player.wait(edit state).lines()[0].ends_with(" calm") and state.journey.day() == 20
+  expect way_home_line(edit state)
+    == "← Way home: about 5 fuel to spare (10 spare if calm), and 8 food to spare."
+}
+
+test "that day counts as calm for a gambler, though it turns out stormy" {
+  var state = in_camp(
+    12,
+    6,
+    15,
+    [:elk, :ox, :fox],
+    [
+      food_sled(28, behind(:ox)),
+      fuel_sled(79, behind(:fox)),
+      fuel_sled(9, :parked(1)),
+      fuel_sled(40, :parked(2)),
+      food_sled(10, :parked(4)),
+      fuel_sled(17, :parked(5)),
+    ],
+  )
+  expect_after_wait(
+    edit state,
+    [
+      "Way home: about 4 fuel short, and 12 food to spare.",
+      "If it's calm beyond the forecast: about 8 fuel to spare.",
+    ],
+    is_short: true,
+  )
+  expect player.wait(edit state).lines()[0].ends_with(" STORM") and state.journey.day() == 16
+  expect way_home_line(edit state)
+    == "← Way home: about 4 fuel short (1 spare if calm), and 12 food to spare."
+}
+
+test "on the way south, the dialog gives the fuel from the station and the food margin" {
+  var state = in_camp(
+    55,
+    4,
+    17,
+    [:ox, :elk, :fox],
+    [
+      Sled.full(:hut, behind(:ox)),
+      fuel_sled(80, behind(:ox)),
+      fuel_sled(80, behind(:ox)),
+      food_sled(30, behind(:ox)),
+      fuel_sled(74, behind(:elk)),
+      fuel_sled(80, behind(:elk)),
+      fuel_sled(80, behind(:fox)),
+      food_sled(22, behind(:fox)),
+      fuel_sled(16, :parked(2)),
+      fuel_sled(32, :parked(3)),
+      food_sled(6, :parked(3)),
+    ],
+  )
+  expect_after_wait(
+    edit state,
+    ["Way home: about 102 fuel from the station. 0 food to spare."],
+    is_short: false,
+  )
+  _ = player.wait(edit state)
+  expect_after_wait(
+    edit state,
+    ["Way home: about 102 fuel from the station. 2 food short."],
+    is_short: true,
+  )
 }

@@ -45,6 +45,11 @@ pub proof fn a_forecast_comes_true(number: RouteNumber, today: Day, ahead: Size)
   claim forecast(number, today + ahead)[0] == forecast(number, today)[ahead]
 }
 
+// Tomorrow's forecast, if the day that it adds is `added`.
+pub fn a_day_on(days: Forecast, added: Sky) -> Forecast {
+  [days[1], days[2], days[3], days[4], days[5], added]
+}
+
 // The sky over `count` days that begin `ahead` days from today, which is a storm if any of them has
 // one. Days beyond the forecast are taken to be `unseen`.
 pub fn sky_over(days: Forecast, ahead: Size, count: Size, unseen: Sky) -> Sky {
