@@ -1,7 +1,10 @@
 // Waiting out storms, by the keys.
+import random
+import extra/tui
 import ./app { App }
 import ./audit
 import ./expedition { Expedition, food_sled, fuel_sled }
+import ./outlook
 import ./player { press_on, type_keys }
 import ./route { Route }
 import ./weather
@@ -324,4 +327,91 @@ test "on the way south, the dialog gives the fuel from the station and the food 
     ["Way home: about 102 fuel from the station. 2 food short."],
     is_short: true,
   )
+}
+
+test "the dialog is the same whatever the day that tomorrow's forecast adds will bring" {
+  (stage, pattern) = (each(4..route.last_stage), each("SS....", "S....S"))
+  train = [fuel_sled(80), fuel_sled(80), food_sled(30), food_sled(30)]
+  var screens = Set<List<List<tui.Run>>>()
+  for added in [".", "S"] {
+    number = weather.routes_with(25, pattern + added).last() else panic("no route has that weather")
+    var state = app.showing(expedition.staged(Route { ..Route.new(1), number }, stage, 25, train))
+    var rows = type_keys(edit state, "w").runs()
+    for edit run in rows[0] { run.text = run.text.replace("Route {number}", "Route") }
+    expect state.dialog == :wait
+    screens.add(rows)
+  }
+
+  expect screens.size == 1
+}
+
+// Any camp on any route, with the sleds loaded, hitched and left in depots at random. Many are
+// nearly empty, so that a wait runs them dry.
+fn random_camp(edit rng: random.Rng) -> Expedition {
+  stage = rng.between(1, route.last_stage - 1)
+  var train = List<Sled>()
+  for sled in Expedition.new(1).sleds[1..] {
+    amount = rng.between(0, if rng.below(3) == 0 { 3 } else { sled.amount })
+    place = if rng.below(2) == 0 {
+      sleds.Place.parked(rng.between(route.coast, route.station))
+    } else {
+      :hitched(Tractor.all[rng.below(3)], if rng.below(12) == 0 { :second } else { :first })
+    }
+
+    train.push(Sled { ..sled, amount, place })
+  }
+
+  ground = Route.new(rng.between(1, route.route_count))
+  var journey = expedition.staged(ground, stage, rng.between(3, 40), train)
+  for position, tractor in tractors.all_orders[rng.below(6)] {
+    journey.move_tractor(tractor, position)
+  }
+
+  journey
+}
+
+test "a wait never leaves less fuel than its dialog showed, and leaves just the food that it showed" {
+  set_time_limit(120s)
+  var rng = random.new(each(0..4)), as_feared = 0, better = 0
+  for _ in 0..2500 {
+    var journey = random_camp(edit rng)
+    if journey.wait_refusal() is not none { continue }
+    shown = outlook.after_wait(journey, journey.plan() else panic("it's in a camp"))
+    journey.wait()
+    real = outlook.today(journey, journey.plan() else panic("it's in a camp"))
+
+    expect real.spare.food == shown.spare.food and real.way.fuel <= shown.way.fuel
+    if journey.stage() >= route.leg_count {
+      (some(feared), some(spare), some(gamble), some(hoped)) = (
+        shown.spare.fuel,
+        real.spare.fuel,
+        real.gamble,
+        shown.gamble,
+      ) else panic("it's homeward bound")
+      expect feared <= spare <= gamble <= hoped
+    }
+
+    // The forecast's new day is all that the dialog couldn't know.
+    if journey.forecast()[5] is :storm {
+      expect real.way == shown.way and real.spare == shown.spare
+      as_feared += 1
+    } else {
+      expect real.gamble == shown.gamble
+      if real.way.fuel < shown.way.fuel { better += 1 }
+    }
+  }
+
+  expect as_feared >= 50 and better >= 50
+}
+
+test "the dialog is true, and fits, in any camp with any train" {
+  set_time_limit(120s)
+  var rng = random.new(each(0..4)), dialogs = 0
+  for _ in 0..100 {
+    var state = app.showing(random_camp(edit rng))
+    _ = type_keys(edit state, "w")
+    if state.dialog == :wait { dialogs += 1 }
+  }
+
+  expect dialogs >= 25
 }
