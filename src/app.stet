@@ -167,8 +167,11 @@ pub fn App.drive(edit self) {
   @prospect = stranding.prospect(@journey)
 }
 
-// Shows a day's cost for the player to accept, or else why the crew can't wait.
+// Shows what a day in camp would cost and leave, for the player to accept, or else why the crew
+// can't wait.
 pub fn App.ask_to_wait(edit self) {
+  claim identical(self, App { ..old self, notice: @notice, dialog: @dialog })
+
   if @journey.wait_refusal() is some(reason) {
     @notice = :cant_wait(reason)
   } else {

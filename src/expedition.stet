@@ -309,6 +309,11 @@ pub fn Expedition.wait(edit self) {
       and (was.is_hitched() or @sleds[id] == was)
   }
 
+  // It leaves just the plan that was worked out beforehand, but for the forecast's new day.
+  claim if succeeds and (old self).plan() is some(next) {
+    @plan() == waiting.plan_after(next, unseen: @forecast()[5])
+  }
+
   if @wait_refusal() is some(refusal) { fail refusal }
   waiting.pay(edit @sleds)
   @days_waited += 1

@@ -38,6 +38,8 @@ pub fn refusal(forecast: Forecast, fuel: Size, food: Size) -> Refusal? {
 // taken to be `unseen`.
 pub fn plan_after(next: Plan, unseen: Sky) -> Plan {
   require sleds.aboard(next.sleds, :fuel) >= cost.fuel, sleds.aboard(next.sleds, :food) >= cost.food
+  claim result.forecast[5] == unseen
+    and every day in 0..5 { result.forecast[day] == next.forecast[day + 1] }
 
   var later = Plan { ..next, forecast: weather.a_day_on(next.forecast, unseen) }
   pay(edit later.sleds)
