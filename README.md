@@ -34,7 +34,7 @@ ground and weather. Nothing is saved.
 | `t` | Haul the sled on a second trip, or on the first again |
 | `u` `U` `l` `L` | Pour 1 or 10 drums off the sled (`u` `U`) or onto it (`l` `L`) |
 | Enter, then `y` | See the leg's cost, and drive it |
-| `w`, then `y` | See the cost of a day in camp, and wait it out |
+| `w`, then `y` | See what a day in camp costs and leaves for the way home, and wait it out |
 | `n` `?` `q` | New game, help, quit |
 
 - The leader meets all of the snow, and packs it for the rest. The Fox suffers least in front, but
@@ -53,6 +53,12 @@ ground and weather. Nothing is saved.
 - At the station, those keys deliver fuel into its tank and take it back.
 - From the station on, the margin marked `if calm` supposes that those days are calm. It's a gamble,
   and only the cautious margin is a promise.
+- Every margin supposes no further waiting, and a wait can help or hurt by much more than its 3 drums,
+  since it moves every leg to other days. So its dialog gives the way home as it would be a day later,
+  with the convoy as it's hitched and the wait's fuel and food taken. `y` waits even if that's short.
+- Those figures go by today's forecast alone. The day that tomorrow's will add counts as a storm in
+  the cautious ones, and as calm in the `If it's calm` line. So after the wait, the cautious fuel
+  figure is as it was shown or better, and the food margin is the same. The gamble may be worse.
 - The hut goes all the way south, and stays at the station with 24 crates of food. The crew eats
   from the same sleds.
 - A crew that can neither drive nor wait is stranded, and scores nothing.
@@ -72,6 +78,9 @@ rule out that a bug stops a move before it's made.
 - You can wait if there's a storm today or in the next three days and the hitched sleds hold enough,
   and at no other time. A wait takes a day, 3 drums and 2 crates, and leaves the hitching, the depots
   and the station's tank as they were.
+- Asking to wait changes nothing in the game. Waiting leaves exactly the sleds and the next leg that
+  were worked out for it beforehand, and the same forecast but for its new day. The margins that are
+  estimated from those are only tested.
 - You can drive if the loads, hut, fuel and food allow it, and at no other time. The reason for
   refusing a leg is a true one.
 - A refused leg, wait or pour changes nothing.
@@ -99,8 +108,8 @@ rule out that a bug stops a move before it's made.
   routes, only `y` in a dialog costs anything, and it takes the fuel, food and days that were shown.
   Most colors aren't checked.
 - The screen gives away no weather beyond the forecast. It's compared across routes whose weather
-  only differs later. The compiler also checks that the code that draws or estimates can't ask for
-  another day's forecast directly.
+  only differs later, with a wait's dialog open too. The compiler also checks that the code that
+  draws or estimates can't ask for another day's forecast directly.
 - A journey that's under way isn't given up without a question, except by Ctrl-C.
 - A crew that can't go on is told so, and one that's told that it can only wait really can. The
   search is compared with trying every arrangement of a few sleds, and every way of sharing fuel
@@ -109,6 +118,8 @@ rule out that a bug stops a move before it's made.
   999 routes without waiting. It scores 140 to 200 on over 900 of them. It also gets home with just
   enough fuel by the cautious margin, spread over its sleds and depots at random, even if every day
   beyond the forecast is a storm.
+- After a wait, the cautious fuel figure is never worse than its dialog showed, and the food margin is
+  the same. That's tried in thousands of random camps.
 - A leg or a wait draws from the emptiest sled first, and pouring breaks a tie the same way.
 - How many drums each key pours, and which reason is given when it can't.
 

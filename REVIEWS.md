@@ -13,6 +13,8 @@ and "about 1 fuel to spare". If it drives on, it gets home and scores 153. If it
 the line becomes "about 2 fuel short", and it's stranded at Camp 4. One wait, at the station or
 later, stranded that player on 7 of the 999 routes. Should the dialog show the margin after the wait?
 
+Settled: the owner asked for it, and the dialog now does.
+
 ### What I tried
 - **Whole games.** I played 107 games on random routes in the built program, about 136,000 keys, with
   random hitching, pouring, depots, second trips, waits and deliveries. After each few moves, the
@@ -31,7 +33,7 @@ later, stranded that player on 7 of the 999 routes. Should the dialog show the m
   as README.md says.
 
 ## 2027-01-09, at 528ebec (a second look, where the first didn't)
-No bug found, and no new question. The one about waiting, above, is still open.
+No bug found, and no new question. The one about waiting, above, was still open.
 
 ### What I tried
 The first three called the game's own code, from a scratch caller that set up each camp.
