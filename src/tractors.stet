@@ -152,6 +152,22 @@ pub proof fn worse_ground_never_helps(
   claim if leg.heading is :south { limit(leg, sky, order, tractor, trip) <= tractor.pull }
 }
 
+// Against the same snow on the flat, a slope lowers every limit going south, and raises it going
+// home.
+pub proof fn only_the_climb_lowers_limits(
+  leg: Leg,
+  sky: Sky,
+  order: Order,
+  tractor: Tractor,
+  trip: Trip,
+) {
+  require leg.slope is not :flat
+
+  spec on_slope = limit(leg, sky, order, tractor, trip)
+  spec on_flat = limit(Leg { ..leg, slope: :flat }, sky, order, tractor, trip)
+  claim if leg.heading is :south { on_slope < on_flat } else { on_slope > on_flat }
+}
+
 // A storm never lets a tractor pull more, or burn less.
 pub proof fn a_storm_never_helps(leg: Leg, order: Order, tractor: Tractor, trip: Trip, load: Size) {
   claim limit(leg, :storm, order, tractor, trip) <= limit(leg, :calm, order, tractor, trip)
