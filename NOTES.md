@@ -32,7 +32,7 @@ None.
   are, and overloads and an unhitched hut don't matter to it.
 - A wait is refused if there's no storm today or in the next three days, or else if the hitched
   sleds hold too little fuel, or else too little food.
-- The trail has drifted over by the way home, so the snow is as it was. Slopes help on the way down.
+- The trail has drifted over by the way home, so the snow is as it was.
 - Away from the station, fuel is poured between the picked sled, which may be in this camp's depot,
   and the other hitched fuel sleds. The fullest with room is filled first, and the emptiest with any
   is drained first. Of equal sleds, it's the one that a leg would draw from first.

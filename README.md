@@ -39,7 +39,8 @@ ground and weather. Nothing is saved.
 
 - The leader meets all of the snow, and packs it for the rest. The Fox suffers least in front, but
   the Ox leaves the best trail.
-- A slope lowers every limit. A second trip gets the rest up, for more fuel and twice the food.
+- The climb south lowers limits. A second trip gets the rest up, for more fuel and twice the food. On
+  the way home, a slope raises limits.
 - 4 to 8 calm days and 1 to 3 days of storm take turns. The top line forecasts today and the next
   five days, as in `Day 5: calm, then STORM STORM STORM calm calm`.
 - A storm on any of a leg's days adds 60 to the snow's drag, where deep snow's is 100. So a second
@@ -93,8 +94,9 @@ rule out that a bug stops a move before it's made.
   onto it comes from the emptiest that has any. A pour is only refused if there's no such sled, or if
   this one can't give or take a drum.
 - Behind others, a tractor's limit is never lower than it would be in front, and its first trip never
-  burns more. More weight never burns less, and worse ground never raises a limit. A storm never
-  raises a limit or lowers a burn.
+  burns more. More weight never burns less, and softer snow or a steeper climb never raises a limit.
+  A storm never raises a limit or lowers a burn.
+- Against the same snow on the flat, a slope lowers every limit going south, and raises it going home.
 - The game only decides that a crew can't drive today if no moves in that camp would let it. That
   includes every way of sharing fuel between sleds, by pouring or through the station's tank. The
   crew is only stranded if no moves would let it wait either.
@@ -110,6 +112,7 @@ rule out that a bug stops a move before it's made.
 - The screen gives away no weather beyond the forecast. It's compared across routes whose weather
   only differs later, with a wait's dialog open too. The compiler also checks that the code that
   draws or estimates can't ask for another day's forecast directly.
+- The help, and the rules above, say truly which way a slope changes limits.
 - A journey that's under way isn't given up without a question, except by Ctrl-C.
 - A crew that can't go on is told so, and one that's told that it can only wait really can. The
   search is compared with trying every arrangement of a few sleds, and every way of sharing fuel

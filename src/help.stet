@@ -48,8 +48,8 @@ fn rules() {
       + "station, and get the crew home. Your score is the fuel that you deliver."
   )
   ui.text(
-    "The leader (1) breaks the snow and packs it for the rest. Slopes lower every limit, and a "
-      + "second trip costs fuel and doubles the {plan.days_per_trip * plan.crates_per_day} food that a leg takes. Weight burns fuel, "
+    "The leader (1) breaks the snow and packs it for the rest. The climb south lowers limits. A "
+      + "second trip costs fuel and doubles the {plan.days_per_trip * plan.crates_per_day} food a leg takes. Weight burns fuel, "
       + "so drop empty sleds, and leave depots for the way home."
   )
   ui.text(
