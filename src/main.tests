@@ -3,6 +3,7 @@ import sockets { FakeSignals }
 import system { FakeEnv, FakeLog, FakeStdin, FakeStdout }
 import unix { FakeTerminal }
 import extra/tui
+import ./player
 
 with Env = FakeEnv.new(),
   Log = FakeLog.new(),
@@ -51,6 +52,26 @@ test "--route chooses the route" {
   Stdin.after(1s, "\r")
   Stdin.after(2s, "q")
   expect main() == 0 and last_screen().contains("Route 999")
+}
+
+test "-r is short for --route" {
+  run_as_written()
+  Env.arguments = [each("-r", "--route"), "42"]
+  Stdin.after(1s, "\r")
+  Stdin.after(2s, "q")
+  expect main() == 0 and last_screen().contains("To Camp 1: 72 fuel, 4 food, 2 days")
+
+  var state = App.new(42)
+  expect last_screen() == player.type_keys(edit state, "").text()
+}
+
+test "q on the ending is a success, and so is q in the game that x starts from there" {
+  run_as_written()
+  (keys, page) = each(("?\r", "The crew is home."), ("?\rx", "Route 1  Day 1:"))
+  Env.arguments = ["--route", "999"]
+  Stdin.after(1s, "\r{player.home_on_route_999()}{keys}")
+  Stdin.after(2s, "q")
+  expect main() == 0 and last_screen().contains(page)
 }
 
 test "a route that doesn't exist is refused" {

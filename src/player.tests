@@ -15,6 +15,13 @@ pub const down = "\x1b[B"
 pub const right = "\x1b[C"
 pub const left = "\x1b[D"
 
+// The keys for a whole game on route 999, which gets home and delivers nothing.
+pub fn home_on_route_999() -> Text {
+  south = ["", "{left}d", "{left}d{up}t{up}t{left}t", "{up}{right}d", "", ""]
+  home = ["", "", "", "{up}1", "", "{up}1"]
+  [south, home].flat_map(way => way.map(hitching => "{hitching}\ry")).join("")
+}
+
 // Every screen that a test draws at the usual size is compared with the game.
 pub fn render(edit session: ui.Session, edit state: App) -> Frame {
   frame = session.render((edit provider) => with ui.View = edit provider { view.show(edit state) })

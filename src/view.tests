@@ -70,6 +70,13 @@ test "t puts a sled on the second trip, and takes it off again" {
   expect screen_after("{left}tt") == screen_after("")
 }
 
+test "a number puts a sled that was on the second trip back on the first" {
+  screen = screen_after("{lighten_the_ox}1")
+  expect screen.contains("To Camp 1: 52 fuel, 8 food, 4 days")
+  expect screen.contains("370/337 burns 22") and screen.contains(" 90/588 burns 11")
+  expect screen.contains("The Ox is overloaded.")
+}
+
 test "a key that doesn't apply says why, until the next key" {
   expect screen_after(each("d", "t")).contains("Pick a sled first")
   expect screen_after("{left}dt").contains("Hitch that sled first")
@@ -93,6 +100,14 @@ test "a small window takes no moves" {
   var state = App.new(1)
   screen = type_keys(edit state, "3", each((79, 24), (80, 23)))
   expect screen.text().contains("Make the window at least 80 by 24") and state == App.new(1)
+}
+
+test "a larger window has the same screen in its middle" {
+  var state = App.new(1)
+  usual =
+    screen_after("").lines().map(row => if row.is_empty() { "" } else { " ".repeat(10) + row })
+  larger = type_keys(edit state, "", (100, 30)).text()
+  expect larger.trim_end() == "\n\n\n" + usual.join("\n")
 }
 
 test "a window that shrinks over the cost can't accept it" {
@@ -131,6 +146,25 @@ test "u and l move fuel at the station" {
   expect press_on(edit state, sled, "UUuul").contains(" 21 delivered")
   expect press_on(edit state, sled, "LLL").contains(" 0 delivered") and state.notice is none
   expect press_on(edit state, sled, "d").contains(" 80 delivered")
+}
+
+test "fuel that's taken back onto a sled that's left at the station is delivered until it's hitched" {
+  train = [fuel_sled(79), fuel_sled(0), food_sled(30)]
+  var state = app.showing(expedition.staged(route.Route.new(1), 6, 15, train, unloaded: 187))
+  _ = press_on(edit state, :sled(1), "d")
+  screen = type_keys(edit state, "L").text()
+  expect screen.contains("d Station    [10]")
+  expect screen.contains("79 aboard, 0 in depots, 187 delivered")
+  expect type_keys(edit state, "1").text().contains("89 aboard, 0 in depots, 177 delivered")
+}
+
+test "the ending comes back after the help, and x goes on from route 999 to route 1" {
+  var state = App.new(999)
+  ending = type_keys(edit state, player.home_on_route_999())
+  expect ending.text().contains("The crew is home.")
+  expect type_keys(edit state, "?").text().contains("Press Enter to play.")
+  expect type_keys(edit state, "\r").runs() == ending.runs()
+  expect type_keys(edit state, "x").text().contains("Route 1  Day 1:") and state == App.new(1)
 }
 
 test "a whole game ends with the log and the score" {
@@ -258,6 +292,16 @@ test "n starts this route again, or the next one" {
   expect type_keys(edit last, "nx").text().contains("Route 1  Day 1")
 }
 
+test "a second n leaves the question open, and Escape closes it" {
+  var state = App.new(1)
+  in_camp = type_keys(edit state, "{lighten_the_ox}\ry")
+  for _ in 0..2 {
+    expect type_keys(edit state, "n").text().contains("Start again from the coast?")
+  }
+
+  expect type_keys(edit state, "\x1b").runs() == in_camp.runs()
+}
+
 fn quits_after(keys: Str) -> Bool {
   var state = App.new(1)
   quits_from(edit state, keys, (80, 24))
@@ -274,6 +318,14 @@ test "q asks first once the journey is under way" {
   driven = "{lighten_the_ox}\ry"
   expect quits_after("q") and quits_after("{driven}qy")
   expect not quits_after("{driven}q") and not quits_after("{driven}qny")
+}
+
+test "q closes the help to ask, and n goes back to the camp" {
+  var state = App.new(1)
+  in_camp = type_keys(edit state, "{lighten_the_ox}\ry")
+  asked = type_keys(edit state, "?q").text()
+  expect asked.contains("Give up this journey?") and not asked.contains("Press Enter to play.")
+  expect type_keys(edit state, "n").runs() == in_camp.runs()
 }
 
 test "q asks first in a small window too" {
