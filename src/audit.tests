@@ -1,7 +1,7 @@
 // Reads a screen of 80 by 24 as a player would, and compares each figure on it with the game.
 //
 // It has its own words and sums, and calls nothing that draws, so that a slip there can't hide
-// here.
+// here. Of the estimate, it takes only what the way home needs, and works out the margins itself.
 import extra/term_ui as ui
 import extra/tui { Frame }
 import ./app { App }
@@ -10,7 +10,7 @@ import ./outlook
 import ./plan { Cost, Plan }
 import ./sleds { Cargo, Place, Sled }
 import ./tractors { Tractor, Trip }
-import ./weather
+import ./weather { Sky }
 import ./words
 
 const camp_names = ["Coast", "Camp 1", "Camp 2", "Camp 3", "Camp 4", "Camp 5", "Station"]
@@ -89,7 +89,7 @@ pub fn expect_nothing_charged(before: Expedition, after: Expedition) {
 fn expect_true_chart(journey: Expedition, frame: Frame) {
   screen = rows_of(frame)
   stage = journey.stage()
-  burns_home = outlook.way_home(journey).burns
+  burns_home = if journey.plan() is some(next) { needs(journey, next, :storm).burns } else { [] }
   for at, leg in journey.route.legs {
     expect columns(screen[5], 4 + 12 * at, 12) == "{leg.km} km {leg.slope.name}"
     is_ahead = stage < 12 - at
@@ -335,24 +335,34 @@ fn ledger(journey: Expedition) -> Text {
 }
 
 fn way_home(journey: Expedition, next: Plan, shows_gamble: Bool) -> Text {
-  spare = outlook.spare(journey, next)
-  food = margin(spare.food, "food")
+  food = margin(spare_food(journey, next), "food")
   if journey.stage() < 6 {
-    return "Way home: about {outlook.today(journey, next).way.fuel} fuel from the station. {food}."
+    return "Way home: about {needs(journey, next, :storm).fuel} fuel from the station. {food}."
   }
 
-  (fuel, at_best) = (spare.fuel else panic("it's homeward bound"), gamble(journey, next))
+  (fuel, at_best) = (spare_fuel(journey, next, :storm), spare_fuel(journey, next, :calm))
   expect at_best >= fuel
   aside = " ({at_best.abs()} {if at_best < 0 { "short" } else { "spare" }} if calm)"
   "Way home: about {margin(fuel, "fuel")}{if shows_gamble { aside } else { "" }}, and {food}."
 }
 
 fn if_calm(journey: Expedition, next: Plan) -> Text {
-  "If it's calm beyond the forecast: about {margin(gamble(journey, next), "fuel")}."
+  "If it's calm beyond the forecast: about {margin(spare_fuel(journey, next, :calm), "fuel")}."
 }
 
-fn gamble(journey: Expedition, next: Plan) -> Int {
-  outlook.spare(journey, next, unseen: :calm).fuel else panic("it's homeward bound")
+fn spare_fuel(journey: Expedition, next: Plan, unseen: Sky) -> Int {
+  hitched(journey, :fuel) - needs(journey, next, unseen).fuel
+}
+
+fn spare_food(journey: Expedition, next: Plan) -> Int {
+  going_south = if journey.stage() < 6 { 4 * (6 - journey.stage()) + 24 } else { 0 }
+  second_trip = if journey.sleds.any(sled => sled.place is :hitched(_, :second)) { 4 } else { 0 }
+  hitched(journey, :food) - going_south - second_trip - needs(journey, next, :storm).food
+}
+
+// `next` is the journey's own plan, except that after a wait its forecast's new day is hidden.
+fn needs(journey: Expedition, next: Plan, unseen: Sky) -> outlook.WayHome {
+  outlook.Scenario { ground: journey.route, stage: journey.stage(), next, unseen }.way_home()
 }
 
 fn margin(spare: Int, what: Str) -> Text {

@@ -1,7 +1,6 @@
 // Draws the route from the side, with the coast on the left and the station on the right.
 import extra/tui { Frame, Style }
 import ./expedition { Expedition }
-import ./outlook
 import ./paint
 import ./route { Camp, Route, Slope, Snow, Stage }
 import ./sleds
@@ -39,10 +38,10 @@ fn height_of(ground: Route, camp: Camp) -> Int {
   shelf_height + ground.legs[..camp].sum(leg => rise(leg.slope))
 }
 
-pub fn draw(edit frame: Frame, journey: Expedition) {
+// `burns_home[camp]` is the estimate for the leg that comes back to that camp, if it's still ahead.
+pub fn draw(edit frame: Frame, journey: Expedition, burns_home: [Int]) {
   (ground, stage) = (journey.route, journey.stage())
   frame.put(0, sea_level_row, "~~~~", Style { color: :blue })
-  burns_home = outlook.way_home(journey).burns
   for from in route.coast..route.station {
     draw_leg(edit frame, ground, from, stage, burns_home.get(from))
   }

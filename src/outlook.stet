@@ -3,7 +3,7 @@
 // a well-ordered convoy that doesn't wait.
 import ./expedition { Expedition }
 import ./plan { Plan }
-import ./route { Camp, Leg }
+import ./route { Camp, Leg, Route, Stage }
 import ./sleds { Amount, Cargo, Sled }
 import ./tractors { Tractor }
 import ./waiting
@@ -11,34 +11,74 @@ import ./weather { Sky }
 
 const food_per_leg = plan.days_per_trip * plan.crates_per_day
 
+// All that the player is told of the way home. `way` and `spare_food` are cautious figures. What's
+// spare is aboard beyond what's needed, and is negative if there's too little. `spare_fuel` is none
+// on the way south, since what the legs ahead will burn depends on how they're hitched.
+pub data Estimate { way: WayHome, spare_food: Int, spare_fuel: SpareFuel? }
+
+// `cautious` supposes a storm on every day beyond the forecast, and is a promise. `if_calm`
+// supposes none, and is a gamble.
+pub data SpareFuel { cautious: Int, if_calm: Int }
+
 // `fuel` and `food` are what has to be aboard on setting out for home, from the station or from a
 // later camp, given the depots. `burns[camp]` is the fuel for the leg that comes back to that camp.
 pub data WayHome { fuel: Int = 0, food: Int = 0, burns: List<Int> = [] }
 
-// Days beyond the forecast are taken to be `unseen`, so the figures are only a promise if that's a
-// storm.
-pub fn way_home(journey: Expedition, unseen: Sky = :storm) -> WayHome {
-  next = journey.plan() else return WayHome {}
-  way_home_by(journey, next, unseen)
+pub type When = today | after_wait
+
+pub fn estimate(journey: Expedition, when: When = :today) -> Estimate {
+  require not journey.is_home()
+
+  cautious = suppose(journey, when, unseen: :storm)
+  way = cautious.way_home()
+  food = sleds.aboard(cautious.next.sleds, :food) - way.food - cautious.food_besides_way_home()
+  if cautious.next.leg.heading is :south {
+    return Estimate { way, spare_food: food, spare_fuel: none }
+  }
+
+  fuel = sleds.aboard(cautious.next.sleds, :fuel)
+  if_calm = suppose(journey, when, unseen: :calm).way_home()
+  spare_fuel = SpareFuel { cautious: fuel - way.fuel, if_calm: fuel - if_calm.fuel }
+  Estimate { way, spare_food: food, spare_fuel }
 }
 
-// Works back from the coast, since fuel for a later leg is weight on an earlier one. The sleds and
-// the forecast are those of `next`, and the journey only gives the ground and the stage.
-fn way_home_by(journey: Expedition, next: Plan, unseen: Sky) -> WayHome {
-  next_cost = next.cost()
-  start = route.camp_at(max(journey.stage(), route.leg_count))
+pub fn Estimate.is_short(self) -> Bool {
+  @spare_food < 0 or (@spare_fuel is some(fuel) and fuel.cautious < 0)
+}
+
+// All that the way home is worked out from. The sleds and the forecast are in `next`, and days
+// beyond that forecast are taken to be `unseen`. It's public so that a test can check an estimate's
+// sums.
+pub data Scenario { ground: Route, stage: Stage, next: Plan, unseen: Sky }
+
+// A wait is only supposed, since really waiting, even on a copy of the journey, would give away the
+// day that tomorrow's forecast adds.
+fn suppose(journey: Expedition, when: When, unseen: Sky) -> Scenario {
+  plan_today = journey.plan() else panic("the convoy isn't home yet")
+  next = match when {
+    :today => plan_today
+    :after_wait => waiting.plan_after(plan_today, unseen)
+  }
+
+  Scenario { ground: journey.route, stage: journey.stage(), next, unseen }
+}
+
+// Works back from the coast, since fuel for a later leg is weight on an earlier one.
+pub fn Scenario.way_home(self) -> WayHome {
+  next_cost = @next.cost()
+  start = route.camp_at(max(@stage, route.leg_count))
   var way = WayHome {}
   for camp in route.coast..start {
-    fuel_on_arrival = max(way.fuel - sleds.parked_at(next.sleds, camp, :fuel), 0)
-    way.food = max(way.food - sleds.parked_at(next.sleds, camp, :food), 0) + food_per_leg
-    legs_before = route.last_stage - 1 - camp - journey.stage()
+    fuel_on_arrival = max(way.fuel - sleds.parked_at(@next.sleds, camp, :fuel), 0)
+    way.food = max(way.food - sleds.parked_at(@next.sleds, camp, :food), 0) + food_per_leg
+    legs_before = route.last_stage - 1 - camp - @stage
     burn = if legs_before == 0 {
       next_cost.fuel
     } else {
       days_before = next_cost.days + (legs_before - 1) * plan.days_per_trip
-      sky = weather.sky_over(next.forecast, days_before, plan.days_per_trip, unseen)
-      leg = journey.route.legs[camp].reversed()
-      later_burn(leg, sky, fuel_on_arrival, fuel_sleds_passed(next.sleds, start, camp), way.food)
+      sky = weather.sky_over(@next.forecast, days_before, plan.days_per_trip, @unseen)
+      leg = @ground.legs[camp].reversed()
+      later_burn(leg, sky, fuel_on_arrival, fuel_sleds_passed(@next.sleds, start, camp), way.food)
     }
 
     way.fuel = fuel_on_arrival + burn
@@ -46,6 +86,16 @@ fn way_home_by(journey: Expedition, next: Plan, unseen: Sky) -> WayHome {
   }
 
   way
+}
+
+// That's the food for the next leg's second trip, and for any legs south and the station. It
+// supposes that no later leg needs a second trip.
+fn Scenario.food_besides_way_home(self) -> Int {
+  second_trip = @next.cost().food - food_per_leg
+  match @next.leg.heading {
+    :south => second_trip + (route.leg_count - @stage) * food_per_leg + expedition.station_food
+    :home => second_trip
+  }
 }
 
 // The leg's own fuel is part of its load.
@@ -92,45 +142,4 @@ fn least_burn(leg: Leg, sky: Sky, load: Size) -> Int {
   }))
 
   burns.min() else panic("there are six orders")
-}
-
-// What's aboard beyond what's needed, which is negative if there's too little. On the way south the
-// fuel is none, since what the legs ahead will burn depends on how they're hitched.
-pub data Spare { fuel: Int?, food: Int }
-
-pub fn Spare.is_short(self) -> Bool { @food < 0 or (@fuel is some(drums) and drums < 0) }
-
-// Takes the next leg as it's hitched, and supposes that no later one needs a second trip.
-pub fn spare(journey: Expedition, next: Plan, unseen: Sky = :storm) -> Spare {
-  way = way_home_by(journey, next, unseen)
-  second_trip_food = next.cost().food - food_per_leg
-  food = sleds.aboard(next.sleds, :food) - way.food - second_trip_food
-  match next.leg.heading {
-    :south => {
-      legs_left = route.leg_count - journey.stage()
-      Spare { fuel: none, food: food - legs_left * food_per_leg - expedition.station_food }
-    }
-    :home => Spare { fuel: sleds.aboard(next.sleds, :fuel) - way.fuel, food }
-  }
-}
-
-// The spare fuel if every day beyond the forecast is calm, which is no promise.
-fn gamble(journey: Expedition, next: Plan) -> Int? { spare(journey, next, unseen: :calm).fuel }
-
-// All that the player is told of the way home. `way` and `spare` are the cautious figures.
-pub data Estimate { way: WayHome, spare: Spare, gamble: Int? }
-
-pub fn today(journey: Expedition, next: Plan) -> Estimate {
-  Estimate {
-    way: way_home_by(journey, next, :storm),
-    spare: spare(journey, next),
-    gamble: gamble(journey, next),
-  }
-}
-
-// The same a day later, with the wait paid for. It goes by today's forecast alone, since really
-// waiting, even on a copy of the journey, would give away the day that tomorrow's adds.
-pub fn after_wait(journey: Expedition, next: Plan) -> Estimate {
-  cautious = today(journey, waiting.plan_after(next, unseen: :storm))
-  Estimate { ..cautious, gamble: gamble(journey, waiting.plan_after(next, unseen: :calm)) }
 }

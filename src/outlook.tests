@@ -2,31 +2,27 @@ import random
 import ./expedition { food_sled, fuel_sled }
 import ./pilot
 
-fn spare_now(journey: Expedition) -> Spare {
-  spare(journey, journey.plan() else panic("it's home"))
-}
-
 fn drive_all(edit journey: Expedition) {
   expect pilot.hitch_up(edit journey, pilot.useful_sleds(journey))
   journey.drive()
 }
 
 test "with no depots, all of the way home has to be carried from the station" {
-  way = way_home(Expedition.new(1))
+  way = estimate(Expedition.new(1)).way
   expect way.burns.size == 6 and way.fuel == way.burns.sum() and way.food == 24
 }
 
 test "a depot only helps with the legs that come after it" {
   var journey = Expedition.new(1)
-  bare = way_home(journey)
+  bare = estimate(journey).way
   journey.park(1)
-  expect way_home(journey) == bare
+  expect estimate(journey).way == bare
 
   journey.hitch(1, :ox)
   drive_all(edit journey)
   journey.park(9)
   journey.park(12)
-  way = way_home(journey)
+  way = estimate(journey).way
   expect way.fuel == way.burns[1..].sum() and way.food == 20
 
   // What waits in the depot isn't hauled, so the legs before it burn less too.
@@ -35,11 +31,11 @@ test "a depot only helps with the legs that come after it" {
 
 test "the spare food allows for the station, the way home and this leg's second trip" {
   var journey = Expedition.new(1)
-  expect spare_now(journey) == Spare { fuel: none, food: 90 - 24 - 24 - 24 }
+  expect estimate(journey).spare_fuel is none and estimate(journey).spare_food == 90 - 24 - 24 - 24
   journey.hitch(1, :ox, :second)
-  expect spare_now(journey).food == 14 and not spare_now(journey).is_short()
+  expect estimate(journey).spare_food == 14 and not estimate(journey).is_short()
   journey.park(12)
-  expect spare_now(journey).food == -16 and spare_now(journey).is_short()
+  expect estimate(journey).spare_food == -16 and estimate(journey).is_short()
 }
 
 test "the spare fuel is what's left after this leg as it's hitched, and the later ones at best" {
@@ -48,8 +44,8 @@ test "the spare fuel is what's left after this leg as it's hitched, and the late
   for tractor in Tractor.all {
     journey.move_tractor(tractor, 0)
     this_leg = (journey.plan() else panic("it isn't home")).cost().fuel
-    later_legs = way_home(journey).burns[..journey.camp() - 1].sum()
-    expect spare_now(journey).fuel == journey.ledger().aboard - this_leg - later_legs
+    later_legs = estimate(journey).way.burns[..journey.camp() - 1].sum()
+    expect estimate(journey).spare_fuel?.cautious == journey.ledger().aboard - this_leg - later_legs
   }
 }
 
@@ -63,7 +59,7 @@ pub fn at_station_on_day_15(pattern: Str) -> Expedition {
 // An S for each leg home that's counted as stormy, and a dot for each calm one, in driving order.
 fn counted_skies(journey: Expedition, unseen: Sky) -> Text {
   next = journey.plan() else panic("it's home")
-  burns = way_home(journey, unseen).burns
+  burns = suppose(journey, :today, unseen).way_home().burns
   var skies = List<Text>()
   for camp, burn in burns {
     (leg, food) = (journey.route.legs[camp].reversed(), 4 * (camp + 1))
@@ -116,7 +112,7 @@ test "on the way south, the legs still to drive push the way home out of the for
 
 test "with no storm in sight, a gambler's margin is what it was before there was weather" {
   journey = at_station_on_day_15("......")
-  expect gamble(journey, journey.plan() else panic("it's home")) == 34
+  expect estimate(journey).spare_fuel?.if_calm == 34
 }
 
 // Returns the score.
@@ -196,7 +192,7 @@ fn take_just_enough(edit journey: Expedition, edit rng: random.Rng) -> Bool {
   if rng.below(2) == 0 { fuel_sleds.truncate(1 + rng.below(9)) }
   loop {
     next = journey.plan() else panic("it's at the station")
-    if next.refusal() is none and not spare(journey, next).is_short() { return true }
+    if next.refusal() is none and not estimate(journey).is_short() { return true }
     fuel_sleds.retain(id => journey.sleds[id].amount < Cargo.fuel.capacity)
     if journey.unloaded == 0 { return false }
     journey.reload_drum(rng.choice(fuel_sleds) else return false)

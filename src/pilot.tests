@@ -101,7 +101,7 @@ pub fn prepare_leg(edit journey: Expedition, lays_depots: Bool) -> Bool {
   if journey.stage() > route.leg_count { return hitch_up(edit journey, wanted) }
 
   // A storm can leave more to haul than there's food to make second trips for.
-  while not hitch_up(edit journey, wanted) or spare(journey).is_short() {
+  while not hitch_up(edit journey, wanted) or outlook.estimate(journey).is_short() {
     fuel_sleds = wanted.filter(id => journey.sleds[id].cargo is :fuel)
     lightest = fuel_sleds.min_by(id => journey.sleds[id].amount) else return false
     wanted.retain(id => id != lightest)
@@ -114,7 +114,7 @@ fn is_worth_leaving(journey: Expedition, id: SledId) -> Bool {
   var left = copy journey
   left.park(id)
   sled = journey.sleds[id]
-  (before, after) = (outlook.way_home(journey), outlook.way_home(left))
+  (before, after) = (outlook.estimate(journey).way, outlook.estimate(left).way)
   match sled.cargo {
     :hut => false
     :fuel => before.fuel - after.fuel >= sled.amount
@@ -127,7 +127,8 @@ fn deliver(edit journey: Expedition) -> Bool {
   var trial = copy journey, is_ready = false
   loop {
     unload(edit trial, spare_fuel(trial))
-    if not hitch_up(edit trial, useful_sleds(trial)) or spare(trial).is_short() { return is_ready }
+    if not hitch_up(edit trial, useful_sleds(trial)) { return is_ready }
+    if outlook.estimate(trial).is_short() { return is_ready }
     (journey, is_ready) = (copy trial, true)
     if spare_fuel(journey) == 0 { return true }
   }
@@ -142,8 +143,6 @@ fn unload(edit journey: Expedition, drums: Int) {
   }
 }
 
-fn spare(journey: Expedition) -> outlook.Spare {
-  outlook.spare(journey, journey.plan() else panic("the convoy is home"))
+fn spare_fuel(journey: Expedition) -> Int {
+  outlook.estimate(journey).spare_fuel?.cautious else panic("it's homeward bound")
 }
-
-fn spare_fuel(journey: Expedition) -> Int { spare(journey).fuel else panic("it's homeward bound") }

@@ -51,18 +51,27 @@ fn game(edit state: App) {
     false
   })
 
-  ui.canvas(height: :fixed(1), (edit frame) => draw_title(edit frame, state.journey))
-  ui.canvas(height: :fixed(chart.height), (edit frame) => chart.draw(edit frame, state.journey))
-  if state.is_over() {
-    ending(edit state)
+  if state.journey.plan() is some(next) {
+    estimate = outlook.estimate(state.journey)
+    title_and_chart(state.journey, estimate.way.burns)
+    if state.is_stranded() { ending(edit state) } else { camp(edit state, next, estimate) }
   } else {
-    camp(edit state, state.journey.plan() else panic("the convoy isn't home"))
+    title_and_chart(state.journey, burns_home: [])
+    ending(edit state)
   }
 
   if ui.is_pressed(:char('?')) { state.dialog = :help }
   if ui.is_pressed(:char('q')) { ask_to_quit(edit state) }
   if state.dialog == :new_game { new_game_dialog(edit state) }
   if state.dialog == :quit { quit_dialog(edit state) }
+}
+
+fn title_and_chart(journey: Expedition, burns_home: [Int]) {
+  ui.canvas(height: :fixed(1), (edit frame) => draw_title(edit frame, journey))
+  ui.canvas(
+    height: :fixed(chart.height),
+    (edit frame) => chart.draw(edit frame, journey, burns_home),
+  )
 }
 
 // Nothing is saved, so a journey that's under way isn't given up on one key.
@@ -90,12 +99,12 @@ fn new_game_dialog(edit state: App) {
   })
 }
 
-fn camp(edit state: App, next: Plan) {
+fn camp(edit state: App, next: Plan, estimate: Estimate) {
   ui.canvas(height: :fixed(1), (edit frame) => draw_quote(edit frame, state.journey, next))
   ui.canvas(height: :fixed(yard.height), (edit frame) => yard.draw(edit frame, state, next))
   status(state, next)
   ui.canvas(height: :fixed(1), (edit frame) => draw_ledger(edit frame, state.journey))
-  way_home_line(outlook.today(state.journey, next))
+  ui.label(" ← {words.way_home(estimate)}", style: margin_style(estimate))
   ui.label(
     " ←↑↓→ pick  1-3 move  d leave  t 2nd  Enter drive  w wait  n new  ? help  q quit",
     style: paint.faint,
@@ -117,12 +126,12 @@ fn camp(edit state: App, next: Plan) {
   if ui.is_pressed(:enter) { state.ask_to_drive() }
   if ui.is_pressed(:char('w')) { state.ask_to_wait() }
   if ui.is_pressed(:char('n')) { state.dialog = :new_game }
-  if state.dialog == :departure { departure(edit state, next) }
-  if state.dialog == :wait { wait_dialog(edit state, next) }
+  if state.dialog == :departure { departure(edit state, next, estimate) }
+  if state.dialog == :wait { wait_dialog(edit state) }
 }
 
 // Accepting takes another key than asking, so that a held key can't drive a leg unseen.
-fn departure(edit state: App, next: Plan) {
+fn departure(edit state: App, next: Plan, estimate: Estimate) {
   ui.dialog("departure", "Drive to {words.destination(state.journey)}?", width: :fixed(68), () => {
     for trip in Trip.all {
       for tractor in next.order {
@@ -148,7 +157,7 @@ fn departure(edit state: App, next: Plan) {
       ui.label("You deliver {words.drums(state.journey.ledger().delivered)}, for good.")
     }
 
-    way_home_in_dialog(outlook.today(state.journey, next))
+    way_home_in_dialog(estimate)
     ui.separator()
     if ui.is_pressed(:char('y'), help: "drive") { state.drive() }
     if ui.is_pressed(:escape, help: "not yet") or ui.is_pressed(:char('n')) { state.dialog = none }
@@ -156,11 +165,11 @@ fn departure(edit state: App, next: Plan) {
   })
 }
 
-fn wait_dialog(edit state: App, next: Plan) {
+fn wait_dialog(edit state: App) {
   ui.dialog("wait", "Wait a day in camp?", width: :fixed(68), () => {
     ui.label("Cost: {words.cost(waiting.cost)}", style: paint.strong)
     ui.label("After the wait, by today's forecast:")
-    way_home_in_dialog(outlook.after_wait(state.journey, next))
+    way_home_in_dialog(outlook.estimate(state.journey, :after_wait))
     ui.separator()
     if ui.is_pressed(:char('y'), help: "wait") { state.wait() }
     if ui.is_pressed(:escape, help: "not now") or ui.is_pressed(:char('n')) { state.dialog = none }
@@ -198,19 +207,14 @@ fn status(state: App, next: Plan) {
   ui.label(" {hint}", style: paint.good)
 }
 
-fn way_home_line(estimate: Estimate) {
-  sentence = words.way_home(estimate.way, estimate.spare, estimate.gamble)
-  ui.label(" ← {sentence}", style: margin_style(estimate))
-}
-
 // A dialog is narrower, so the gamble has a line of its own.
 fn way_home_in_dialog(estimate: Estimate) {
-  ui.label(words.way_home(estimate.way, estimate.spare, none), style: margin_style(estimate))
-  if estimate.gamble is some(fuel) { ui.label(words.gamble(fuel)) }
+  ui.label(words.cautious_way_home(estimate), style: margin_style(estimate))
+  if estimate.spare_fuel is some(fuel) { ui.label(words.if_calm(fuel)) }
 }
 
 fn margin_style(estimate: Estimate) -> Style {
-  if estimate.spare.is_short() { paint.bad } else { paint.plain }
+  if estimate.is_short() { paint.bad } else { paint.plain }
 }
 
 // In a camp, the forecast follows the day, as in "Day 9: calm, then calm calm STORM calm calm".

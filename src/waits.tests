@@ -376,27 +376,23 @@ test "a wait never leaves less fuel than its dialog showed, and leaves just the 
   for _ in 0..2500 {
     var journey = random_camp(edit rng)
     if journey.wait_refusal() is not none { continue }
-    shown = outlook.after_wait(journey, journey.plan() else panic("it's in a camp"))
+    shown = outlook.estimate(journey, :after_wait)
     journey.wait()
-    real = outlook.today(journey, journey.plan() else panic("it's in a camp"))
+    real = outlook.estimate(journey)
 
-    expect real.spare.food == shown.spare.food and real.way.fuel <= shown.way.fuel
+    expect real.spare_food == shown.spare_food and real.way.fuel <= shown.way.fuel
     if journey.stage() >= route.leg_count {
-      (some(feared), some(spare), some(gamble), some(hoped)) = (
-        shown.spare.fuel,
-        real.spare.fuel,
-        real.gamble,
-        shown.gamble,
-      ) else panic("it's homeward bound")
-      expect feared <= spare <= gamble <= hoped
+      (some(before), some(after)) =
+        (shown.spare_fuel, real.spare_fuel) else panic("it's homeward bound")
+      expect before.cautious <= after.cautious <= after.if_calm <= before.if_calm
     }
 
     // The forecast's new day is all that the dialog couldn't know.
     if journey.forecast()[5] is :storm {
-      expect real.way == shown.way and real.spare == shown.spare
+      expect real.way == shown.way and real.spare_fuel?.cautious == shown.spare_fuel?.cautious
       as_feared += 1
     } else {
-      expect real.gamble == shown.gamble
+      expect real.spare_fuel?.if_calm == shown.spare_fuel?.if_calm
       if real.way.fuel < shown.way.fuel { better += 1 }
     }
   }

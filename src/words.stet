@@ -1,7 +1,7 @@
 // The sentences that the game says.
 import ./app { Notice }
 import ./expedition { Expedition }
-import ./outlook { Spare, WayHome }
+import ./outlook { Estimate, SpareFuel }
 import ./plan { Cost, Refusal }
 import ./route
 
@@ -13,23 +13,24 @@ pub fn cost(price: Cost) -> Text {
   "{price.fuel} fuel, {price.food} food, {price.days.with_noun("day", "days")}"
 }
 
-// `gamble` is the fuel margin if every day beyond the forecast is calm, where that's to be shown.
-pub fn way_home(way: WayHome, spare: Spare, gamble: Int?) -> Text {
-  if spare.fuel is some(fuel) {
-    aside = match gamble {
-      some(drums) if drums < 0 => " ({-drums} short if calm)"
-      some(drums) => " ({drums} spare if calm)"
-      none => ""
-    }
-
-    return "Way home: about {margin(fuel, "fuel")}{aside}, and {margin(spare.food, "food")}."
-  }
-
-  "Way home: about {way.fuel} fuel from the station. {margin(spare.food, "food")}."
+// The whole estimate, in one sentence.
+pub fn way_home(estimate: Estimate) -> Text {
+  fuel = estimate.spare_fuel else return cautious_way_home(estimate)
+  gamble = if fuel.if_calm < 0 { "{-fuel.if_calm} short" } else { "{fuel.if_calm} spare" }
+  food = margin(estimate.spare_food, "food")
+  "Way home: about {margin(fuel.cautious, "fuel")} ({gamble} if calm), and {food}."
 }
 
-pub fn gamble(fuel: Int) -> Text {
-  "If it's calm beyond the forecast: about {margin(fuel, "fuel")}."
+pub fn cautious_way_home(estimate: Estimate) -> Text {
+  food = margin(estimate.spare_food, "food")
+  match estimate.spare_fuel {
+    some(fuel) => "Way home: about {margin(fuel.cautious, "fuel")}, and {food}."
+    none => "Way home: about {estimate.way.fuel} fuel from the station. {food}."
+  }
+}
+
+pub fn if_calm(fuel: SpareFuel) -> Text {
+  "If it's calm beyond the forecast: about {margin(fuel.if_calm, "fuel")}."
 }
 
 fn margin(spare: Int, what: Str) -> Text {
