@@ -1,5 +1,5 @@
 // The state of the interface, and what the player can do to it. It knows nothing about the screen.
-import ./expedition { CantUnload, Expedition }
+import ./expedition { Expedition, FuelRefusal }
 import ./route { RouteNumber }
 import ./sleds { Place, SledId }
 import ./stranding { Prospect }
@@ -15,12 +15,13 @@ pub type Pick = tractor(Tractor) | sled(SledId)
 pub type Notice =
   | pick_a_sled
   | hitch_it_first
-  | cant_unload(CantUnload)
+  | cant_move_fuel(FuelRefusal)
   | cant_wait(waiting.Refusal)
 
 pub type Dialog = departure | wait | help | new_game | quit
 
-pub type Flow = unload | reload
+// Which way fuel goes, for the picked sled.
+pub type Direction = off | onto
 
 pub type App {
   pub readonly journey: Expedition,
@@ -137,16 +138,18 @@ pub fn App.switch_trip(edit self) {
 
 // Moves up to `count` drums between the picked sled and the station's tank, or in any other camp
 // the other hitched sleds.
-pub fn App.pump(edit self, flow: Flow, count: Size) {
+pub fn App.move_fuel(edit self, direction: Direction, count: Size) {
   id = @picked_sled() else return
   for moved in 0..count {
     {
-      match flow {
-        :unload => @journey.unload_drum(id)
-        :reload => @journey.reload_drum(id)
+      match direction {
+        :off if @journey.is_at_station() => @journey.deliver_drum(id)
+        :onto if @journey.is_at_station() => @journey.take_back_drum(id)
+        :off => @journey.pour_off(id)
+        :onto => @journey.pour_onto(id)
       }
     } catch e {
-      if moved == 0 { @notice = :cant_unload(e) }
+      if moved == 0 { @notice = :cant_move_fuel(e) }
       return
     }
   }

@@ -56,7 +56,8 @@ pub proof fn rearrangements_add_up(first: Expedition, second: Expedition, third:
 // Where the fuel is. What's on a sled that's parked at the station counts as delivered.
 pub data Ledger { aboard: Int, in_depots: Int, delivered: Int, burned: Int }
 
-pub type CantUnload = not_fuel | sled_empty | sled_full | tank_empty | others_full | others_empty
+// Why a drum can't be moved off a sled or onto it.
+pub type FuelRefusal = not_fuel | sled_empty | sled_full | tank_empty | others_full | others_empty
 
 pub fn Expedition.new(number: RouteNumber) -> Expedition {
   Expedition {
@@ -83,6 +84,8 @@ pub fn Expedition.new(number: RouteNumber) -> Expedition {
 pub fn Expedition.stage(self) -> Stage { @log.size }
 
 pub fn Expedition.camp(self) -> Camp { route.camp_at(@stage()) }
+
+pub fn Expedition.is_at_station(self) -> Bool { @camp() == route.station }
 
 pub fn Expedition.is_home(self) -> Bool { @stage() == route.last_stage }
 
@@ -114,7 +117,7 @@ pub fn Expedition.ledger(self) -> Ledger {
 // The drums that the crew could hitch up in this camp. At the station that includes the tank's,
 // which can go back on the sleds that brought them.
 pub fn Expedition.fuel_in_reach(self) -> Size {
-  sleds.in_reach(@sleds, @camp(), :fuel) + if @camp() == route.station { @unloaded } else { 0 }
+  sleds.in_reach(@sleds, @camp(), :fuel) + if @is_at_station() { @unloaded } else { 0 }
 }
 
 // The next leg as it's hitched now, or none once the convoy is home.
@@ -160,73 +163,87 @@ pub fn Expedition.move_tractor(edit self, tractor: Tractor, position: Position) 
   @order = tractors.swapped(@order, tractor, position)
 }
 
-// Moves one drum off a sled: into the tank at the station, and anywhere else onto a hitched sled.
-pub fn Expedition.unload_drum(edit self, id: SledId) {
-  require @sleds[id].is_at(@camp())
-  proved require @sleds[id].is_at(@camp())
-  spec has_tank = (old self).camp() == route.station
-  spec has_room = has_tank or sleds.fullest_with_room(old @sleds, except: id) is not none
-  claim succeeds == (has_room and (old @sleds)[id].holds(:fuel) > 0)
+// At the station, moves one drum off a sled and into the tank.
+pub fn Expedition.deliver_drum(edit self, id: SledId) {
+  require @is_at_station(), @sleds[id].is_at(@camp())
+  proved require @is_at_station(), @sleds[id].is_at(@camp())
+  claim succeeds == ((old @sleds)[id].holds(:fuel) > 0)
   claim if fails { identical(self, old self) }
-  claim @unloaded == old @unloaded + if succeeds and has_tank { 1 } else { 0 }
-  claim if has_tank {
-    every other, was in old @sleds { other == id or @sleds[other] == was }
+  claim if succeeds { @unloaded == old @unloaded + 1 }
+  claim every other, was in old @sleds { other == id or @sleds[other] == was }
+
+  check_can_give(@sleds[id])
+  @sleds[id].amount -= 1
+  @unloaded += 1
+}
+
+// At the station, moves one drum out of the tank and onto a sled.
+pub fn Expedition.take_back_drum(edit self, id: SledId) {
+  require @is_at_station(), @sleds[id].is_at(@camp())
+  proved require @is_at_station(), @sleds[id].is_at(@camp())
+  spec sled = (old @sleds)[id]
+  claim succeeds == (old @unloaded > 0 and sled.cargo is :fuel and sled.amount < 80)
+  claim if fails { identical(self, old self) }
+  claim if succeeds { @unloaded == old @unloaded - 1 }
+  claim every other, was in old @sleds { other == id or @sleds[other] == was }
+
+  check_can_take(@sleds[id])
+  if @unloaded == 0 { fail FuelRefusal.tank_empty }
+  @unloaded -= 1
+  @sleds[id].amount += 1
+}
+
+// Away from the station, pours one drum off a sled, onto the fullest other hitched sled with room.
+pub fn Expedition.pour_off(edit self, id: SledId) {
+  require not @is_at_station(), @sleds[id].is_at(@camp())
+  proved require not @is_at_station(), @sleds[id].is_at(@camp())
+  spec taker = sleds.fullest_with_room(old @sleds, except: id)
+  claim succeeds == (taker is not none and (old @sleds)[id].holds(:fuel) > 0)
+  claim if fails { identical(self, old self) }
+  claim if succeeds {
+    taker is some(to) and sleds.is_poured(@sleds, old @sleds, id, to)
   }
 
-  claim if not has_tank { @ledger().delivered == (old self).ledger().delivered }
-  claim if succeeds and not has_tank {
-    sleds.fullest_with_room(old @sleds, except: id) is some(to)
-      and sleds.is_poured(@sleds, old @sleds, id, to)
-  }
+  claim @unloaded == old @unloaded and @ledger().delivered == (old self).ledger().delivered
 
-  if @sleds[id].cargo is not :fuel { fail CantUnload.not_fuel }
-  if @sleds[id].amount == 0 { fail CantUnload.sled_empty }
-  if @camp() == route.station {
-    @unloaded += 1
-  } else {
-    to = sleds.fullest_with_room(@sleds, except: id) else fail CantUnload.others_full
-    @sleds[to].amount += 1
-  }
-
+  check_can_give(@sleds[id])
+  to = sleds.fullest_with_room(@sleds, except: id) else fail FuelRefusal.others_full
+  @sleds[to].amount += 1
   @sleds[id].amount -= 1
 }
 
-// Moves one drum onto a sled: from the tank at the station, and anywhere else from a hitched sled.
-pub fn Expedition.reload_drum(edit self, id: SledId) {
-  require @sleds[id].is_at(@camp())
-  proved require @sleds[id].is_at(@camp())
-  spec has_tank = (old self).camp() == route.station
-  spec has_source = if has_tank {
-    old @unloaded > 0
-  } else {
-    sleds.emptiest_aboard(old @sleds, :fuel, except: id) is not none
-  }
-
+// Away from the station, pours one drum onto a sled, from the emptiest other hitched sled with any.
+pub fn Expedition.pour_onto(edit self, id: SledId) {
+  require not @is_at_station(), @sleds[id].is_at(@camp())
+  proved require not @is_at_station(), @sleds[id].is_at(@camp())
+  spec giver = sleds.emptiest_aboard(old @sleds, :fuel, except: id)
   spec sled = (old @sleds)[id]
-  claim succeeds == (has_source and sled.cargo is :fuel and sled.amount < 80)
+  claim succeeds == (giver is not none and sled.cargo is :fuel and sled.amount < 80)
   claim if fails { identical(self, old self) }
-  claim @unloaded == old @unloaded - if succeeds and has_tank { 1 } else { 0 }
-  claim if has_tank {
-    every other, was in old @sleds { other == id or @sleds[other] == was }
+  claim if succeeds {
+    giver is some(from) and sleds.is_poured(@sleds, old @sleds, from, id)
   }
 
-  claim if not has_tank { @ledger().delivered == (old self).ledger().delivered }
-  claim if succeeds and not has_tank {
-    sleds.emptiest_aboard(old @sleds, :fuel, except: id) is some(from)
-      and sleds.is_poured(@sleds, old @sleds, from, id)
-  }
+  claim @unloaded == old @unloaded and @ledger().delivered == (old self).ledger().delivered
 
-  if @sleds[id].cargo is not :fuel { fail CantUnload.not_fuel }
-  if @sleds[id].amount >= sleds.Cargo.fuel.capacity { fail CantUnload.sled_full }
-  if @camp() == route.station {
-    if @unloaded == 0 { fail CantUnload.tank_empty }
-    @unloaded -= 1
-  } else {
-    from = sleds.emptiest_aboard(@sleds, :fuel, except: id) else fail CantUnload.others_empty
-    @sleds[from].amount -= 1
-  }
-
+  check_can_take(@sleds[id])
+  from = sleds.emptiest_aboard(@sleds, :fuel, except: id) else fail FuelRefusal.others_empty
+  @sleds[from].amount -= 1
   @sleds[id].amount += 1
+}
+
+fn check_can_give(sled: Sled) {
+  claim succeeds == (sled.cargo is :fuel and sled.amount > 0)
+
+  if sled.cargo is not :fuel { fail FuelRefusal.not_fuel }
+  if sled.amount == 0 { fail FuelRefusal.sled_empty }
+}
+
+fn check_can_take(sled: Sled) {
+  claim succeeds == (sled.cargo is :fuel and sled.amount < 80)
+
+  if sled.cargo is not :fuel { fail FuelRefusal.not_fuel }
+  if sled.amount >= sleds.Cargo.fuel.capacity { fail FuelRefusal.sled_full }
 }
 
 // Drives the next leg, or fails with the plan's refusal.

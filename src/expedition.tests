@@ -74,8 +74,8 @@ test "the station takes the hut and its food" {
 test "fuel is delivered by the sled or by the drum, and can be taken back" {
   var journey = light_convoy(6)
   journey.park(1)
-  for _ in 0..3 { journey.unload_drum(5) }
-  journey.reload_drum(5)
+  for _ in 0..3 { journey.deliver_drum(5) }
+  journey.take_back_drum(5)
   expect journey.ledger() == Ledger { aboard: 78, in_depots: 560, delivered: 82, burned: 0 }
   journey.hitch(1, :ox)
   expect journey.ledger().delivered == 2
@@ -83,21 +83,21 @@ test "fuel is delivered by the sled or by the drum, and can be taken back" {
 
 test "only fuel that's there can be moved, and only the station has a tank" {
   var journey = light_convoy(6)
-  expect journey.unload_drum(12) fails :not_fuel
-  expect journey.reload_drum(12) fails :not_fuel
-  expect journey.reload_drum(1) fails :sled_full
-  for _ in 0..80 { journey.unload_drum(1) }
-  expect journey.unload_drum(1) fails :sled_empty
+  expect journey.deliver_drum(12) fails :not_fuel
+  expect journey.take_back_drum(12) fails :not_fuel
+  expect journey.take_back_drum(1) fails :sled_full
+  for _ in 0..80 { journey.deliver_drum(1) }
+  expect journey.deliver_drum(1) fails :sled_empty
 
   var elsewhere = light_convoy(each(5, 7))
-  expect elsewhere.unload_drum(1) fails :others_full
-  expect elsewhere.reload_drum(1) fails :sled_full
+  expect elsewhere.pour_off(1) fails :others_full
+  expect elsewhere.pour_onto(1) fails :sled_full
 }
 
 test "nothing can be taken from an empty tank" {
   var journey = light_convoy(5)
   journey.drive()
-  expect journey.reload_drum(1) fails :tank_empty
+  expect journey.take_back_drum(1) fails :tank_empty
 }
 
 test "the last leg ends at the coast" {

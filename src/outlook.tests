@@ -147,7 +147,7 @@ fn pour_at_random(edit journey: Expedition, edit rng: random.Rng) {
   if not journey.sleds[id].is_hitched() { return }
   for _ in 0..rng.below(Cargo.fuel.capacity) {
     {
-      if is_off { journey.unload_drum(id) } else { journey.reload_drum(id) }
+      if is_off { journey.pour_off(id) } else { journey.pour_onto(id) }
     } catch _ {
       return
     }
@@ -186,7 +186,7 @@ fn take_just_enough(edit journey: Expedition, edit rng: random.Rng) -> Bool {
     if not sled.is_hitched() { continue }
     journey.hitch(id, :ox)
     if sled.cargo is :fuel { fuel_sleds.push(id) }
-    while journey.sleds[id].holds(:fuel) > 0 { journey.unload_drum(id) }
+    while journey.sleds[id].holds(:fuel) > 0 { journey.deliver_drum(id) }
   }
 
   if rng.below(2) == 0 { fuel_sleds.truncate(1 + rng.below(9)) }
@@ -195,7 +195,7 @@ fn take_just_enough(edit journey: Expedition, edit rng: random.Rng) -> Bool {
     if next.refusal() is none and not estimate(journey).is_short() { return true }
     fuel_sleds.retain(id => journey.sleds[id].amount < Cargo.fuel.capacity)
     if journey.unloaded == 0 { return false }
-    journey.reload_drum(rng.choice(fuel_sleds) else return false)
+    journey.take_back_drum(rng.choice(fuel_sleds) else return false)
   }
 }
 

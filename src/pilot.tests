@@ -126,7 +126,7 @@ fn is_worth_leaving(journey: Expedition, id: SledId) -> Bool {
 fn deliver(edit journey: Expedition) -> Bool {
   var trial = copy journey, is_ready = false
   loop {
-    unload(edit trial, spare_fuel(trial))
+    fill_tank(edit trial, spare_fuel(trial))
     if not hitch_up(edit trial, useful_sleds(trial)) { return is_ready }
     if outlook.estimate(trial).is_short() { return is_ready }
     (journey, is_ready) = (copy trial, true)
@@ -134,11 +134,11 @@ fn deliver(edit journey: Expedition) -> Bool {
   }
 }
 
-fn unload(edit journey: Expedition, drums: Int) {
+fn fill_tank(edit journey: Expedition, drums: Int) {
   kept = journey.ledger().aboard - drums
   for id in useful_sleds(journey).sorted_by(each_id => journey.sleds[each_id].amount) {
     while journey.sleds[id].holds(:fuel) > 0 and journey.ledger().aboard > kept {
-      journey.unload_drum(id)
+      journey.deliver_drum(id)
     }
   }
 }

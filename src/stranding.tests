@@ -100,7 +100,9 @@ fn can_wait_by_moves(take journey: Expedition) -> Bool {
     if not sled.is_at(journey.camp()) { continue }
     journey.hitch(id, :ox)
     for _ in 0..3 {
-      journey.reload_drum(id) catch _ {}
+      {
+        if journey.is_at_station() { journey.take_back_drum(id) } else { journey.pour_onto(id) }
+      } catch _ {}
     }
   }
 

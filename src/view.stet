@@ -10,7 +10,6 @@ import ./outlook { Estimate }
 import ./paint
 import ./plan { Plan }
 import ./report
-import ./route
 import ./sleds
 import ./tractors { Trip }
 import ./waiting
@@ -119,10 +118,10 @@ fn camp(edit state: App, next: Plan, estimate: Estimate) {
   if ui.is_pressed(:char('3')) { state.send_to(2) }
   if ui.is_pressed(:char('d')) { state.park() }
   if ui.is_pressed(:char('t')) { state.switch_trip() }
-  if ui.is_pressed(:char('u')) { state.pump(:unload, 1) }
-  if ui.is_pressed(:char('U')) { state.pump(:unload, 10) }
-  if ui.is_pressed(:char('l')) { state.pump(:reload, 1) }
-  if ui.is_pressed(:char('L')) { state.pump(:reload, 10) }
+  if ui.is_pressed(:char('u')) { state.move_fuel(:off, 1) }
+  if ui.is_pressed(:char('U')) { state.move_fuel(:off, 10) }
+  if ui.is_pressed(:char('l')) { state.move_fuel(:onto, 1) }
+  if ui.is_pressed(:char('L')) { state.move_fuel(:onto, 10) }
   if ui.is_pressed(:enter) { state.ask_to_drive() }
   if ui.is_pressed(:char('w')) { state.ask_to_wait() }
   if ui.is_pressed(:char('n')) { state.dialog = :new_game }
@@ -153,7 +152,7 @@ fn departure(edit state: App, next: Plan, estimate: Estimate) {
       ui.label("The station takes the hut and {words.crates(next.handover)}.")
     }
 
-    if state.journey.camp() == route.station {
+    if state.journey.is_at_station() {
       ui.label("You deliver {words.drums(state.journey.ledger().delivered)}, for good.")
     }
 
@@ -198,7 +197,7 @@ fn status(state: App, next: Plan) {
     return ui.label(" {words.refusal(reason)}", style: paint.bad)
   }
 
-  hint = if state.journey.camp() == route.station {
+  hint = if state.journey.is_at_station() {
     "Deliver a sled with d, or a drum with u (U for 10). l and L take fuel back."
   } else {
     "Ready to drive. Pour a drum off a sled with u, or onto it with l (U, L for 10)."

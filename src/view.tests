@@ -8,6 +8,7 @@ import ./player {
   at_station, down, drive_leg, full_fuel_sled, left, play_leg, prepare_leg, press_on, render, right,
   type_keys, up,
 }
+import ./route
 
 fn screen_after(keys: Str) -> Text {
   var state = App.new(1)

@@ -53,12 +53,12 @@ pub fn notice(reason: Notice) -> Text {
   match reason {
     :pick_a_sled => "Pick a sled first, with the arrow keys."
     :hitch_it_first => "Hitch that sled first, with 1, 2 or 3."
-    :cant_unload(:not_fuel) => "That isn't a fuel sled."
-    :cant_unload(:sled_empty) => "That sled is empty."
-    :cant_unload(:sled_full) => "That sled is full."
-    :cant_unload(:tank_empty) => "The station's tank is empty."
-    :cant_unload(:others_full) => "No other hitched sled has room for fuel."
-    :cant_unload(:others_empty) => "No other hitched sled has fuel."
+    :cant_move_fuel(:not_fuel) => "That isn't a fuel sled."
+    :cant_move_fuel(:sled_empty) => "That sled is empty."
+    :cant_move_fuel(:sled_full) => "That sled is full."
+    :cant_move_fuel(:tank_empty) => "The station's tank is empty."
+    :cant_move_fuel(:others_full) => "No other hitched sled has room for fuel."
+    :cant_move_fuel(:others_empty) => "No other hitched sled has fuel."
     :cant_wait(:no_storm) => "There's no storm to wait out, today or in the next three days."
     :cant_wait(:short_of_fuel(missing)) =>
       "The hitched sleds are {drums(missing)} of fuel short of a day's wait."
