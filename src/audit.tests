@@ -44,7 +44,7 @@ pub fn expect_true_screen(state: App, frame: Frame) {
 // Works out what a leg took from what's missing afterward, and not from the plan or the log's
 // entry.
 pub fn expect_charged_as_shown(before: Expedition, shown: Str, after: Expedition) {
-  fuel = stock(before, :fuel) + before.unloaded - stock(after, :fuel) - after.unloaded
+  fuel = stock(before, :fuel) + before.in_tank - stock(after, :fuel) - after.in_tank
   handed_over = if after.stage() == 6 { 24 } else { 0 }
   eaten = stock(before, :food) - stock(after, :food) - handed_over
   days = day(after) - day(before)
@@ -67,9 +67,7 @@ pub fn expect_wait_charged_as_shown(before: Expedition, shown: Str, after: Exped
   eaten = stock(before, :food) - stock(after, :food)
   expect shown.contains("│ Cost: {fuel} fuel, {eaten} food, {day(after) - day(before)} day ")
   expect meets_storm(before, 4)
-  expect after.log == before.log
-    and after.unloaded == before.unloaded
-    and after.order == before.order
+  expect after.log == before.log and after.in_tank == before.in_tank and after.order == before.order
   for id, was in before.sleds {
     expect if was.is_hitched() {
       after.sleds[id].place == was.place
@@ -82,7 +80,7 @@ pub fn expect_wait_charged_as_shown(before: Expedition, shown: Str, after: Exped
 // Until time passes, things only move about.
 pub fn expect_nothing_charged(before: Expedition, after: Expedition) {
   expect after.log == before.log and after.route == before.route and day(after) == day(before)
-  expect stock(after, :fuel) + after.unloaded == stock(before, :fuel) + before.unloaded
+  expect stock(after, :fuel) + after.in_tank == stock(before, :fuel) + before.in_tank
   expect stock(after, :food) == stock(before, :food)
 }
 
@@ -237,7 +235,7 @@ fn expect_true_ending(journey: Expedition, screen: [Text]) {
   }
 
   camp = journey.camp()
-  in_tank = if camp == 6 { journey.unloaded } else { 0 }
+  in_tank = if camp == 6 { journey.in_tank } else { 0 }
   fuel = drums(hitched(journey, :fuel) + parked(journey, camp, :fuel) + in_tank)
   food = crates(hitched(journey, :food) + parked(journey, camp, :food))
   expect outcome
@@ -397,7 +395,7 @@ fn parked(journey: Expedition, camp: Int, cargo: Cargo) -> Int {
     .sum(sled => sled.amount)
 }
 
-fn delivered(journey: Expedition) -> Int { journey.unloaded + parked(journey, 6, :fuel) }
+fn delivered(journey: Expedition) -> Int { journey.in_tank + parked(journey, 6, :fuel) }
 
 // With `masks_cursor`, whatever is highlighted reads as stars.
 fn rows_of(frame: Frame, masks_cursor: Bool = false) -> List<Text> {

@@ -11,26 +11,26 @@ pub const starting_fuel = 720
 // The crates that the station takes when the convoy arrives.
 pub const station_food = 24
 
-// `log` has what each leg cost, and `unloaded` is the fuel in the station's tank.
+// `log` has what each leg cost, and `in_tank` is the drums in the station's tank.
 pub type Expedition {
   pub readonly route: Route,
   pub readonly order: Order,
   pub readonly sleds: List<Sled>,
   pub readonly log: List<Cost> = [],
-  pub readonly unloaded: Size = 0,
+  pub readonly in_tank: Size = 0,
   pub readonly days_waited: Size = 0,
 }
   claim @sleds.size == sleds.sled_count and @log.size <= route.last_stage
   claim every sled in @sleds { sled.amount <= sled.cargo.capacity }
   // No fuel appears or vanishes.
-  claim sleds.total(@sleds, :fuel) + @unloaded + @log.sum(cost => cost.fuel) + 3 * @days_waited
+  claim sleds.total(@sleds, :fuel) + @in_tank + @log.sum(cost => cost.fuel) + 3 * @days_waited
     == starting_fuel
   // Nothing changes what a leg or a wait has cost.
   claim every pub method except [drive] { @log == old @log }
   claim every pub method except [wait] { @days_waited == old @days_waited }
   // The ground never changes, and fuel only goes into or out of the tank at the station.
   claim every pub method {
-    @route == old @route and ((old self).camp() == route.station or @unloaded == old @unloaded)
+    @route == old @route and ((old self).camp() == route.station or @in_tank == old @in_tank)
   }
   // Nothing touches a depot at another camp.
   claim every pub method {
@@ -43,7 +43,7 @@ pub spec fn Expedition.is_rearranged_from(self, before: Expedition) -> Bool {
   @route == before.route
     and @log == before.log
     and @days_waited == before.days_waited
-    and (before.camp() == route.station or @unloaded == before.unloaded)
+    and (before.camp() == route.station or @in_tank == before.in_tank)
     and sleds.are_rearranged(@sleds, before.sleds, before.camp())
 }
 
@@ -101,7 +101,7 @@ pub fn Expedition.forecast(self) -> Forecast {
 pub fn Expedition.ledger(self) -> Ledger {
   claim result.aboard + result.in_depots + result.delivered + result.burned == starting_fuel
   claim result.aboard == sleds.aboard(@sleds, :fuel)
-  claim result.delivered == @unloaded + sleds.parked_at(@sleds, route.station, :fuel)
+  claim result.delivered == @in_tank + sleds.parked_at(@sleds, route.station, :fuel)
   claim result.burned == @log.sum(cost => cost.fuel) + 3 * @days_waited
 
   Ledger {
@@ -109,7 +109,7 @@ pub fn Expedition.ledger(self) -> Ledger {
     in_depots: @sleds.sum(sled => {
       if sled.place is :parked(camp) and camp != route.station { sled.holds(:fuel) } else { 0 }
     }),
-    delivered: @unloaded + sleds.parked_at(@sleds, route.station, :fuel),
+    delivered: @in_tank + sleds.parked_at(@sleds, route.station, :fuel),
     burned: @log.sum(cost => cost.fuel) + waiting.cost_of(@days_waited).fuel,
   }
 }
@@ -117,7 +117,7 @@ pub fn Expedition.ledger(self) -> Ledger {
 // The drums that the crew could hitch up in this camp. At the station that includes the tank's,
 // which can go back on the sleds that brought them.
 pub fn Expedition.fuel_in_reach(self) -> Size {
-  sleds.in_reach(@sleds, @camp(), :fuel) + if @is_at_station() { @unloaded } else { 0 }
+  sleds.in_reach(@sleds, @camp(), :fuel) + if @is_at_station() { @in_tank } else { 0 }
 }
 
 // The next leg as it's hitched now, or none once the convoy is home.
@@ -169,12 +169,12 @@ pub fn Expedition.deliver_drum(edit self, id: SledId) {
   proved require @is_at_station(), @sleds[id].is_at(@camp())
   claim succeeds == ((old @sleds)[id].holds(:fuel) > 0)
   claim if fails { identical(self, old self) }
-  claim if succeeds { @unloaded == old @unloaded + 1 }
+  claim if succeeds { @in_tank == old @in_tank + 1 }
   claim every other, was in old @sleds { other == id or @sleds[other] == was }
 
   check_can_give(@sleds[id])
   @sleds[id].amount -= 1
-  @unloaded += 1
+  @in_tank += 1
 }
 
 // At the station, moves one drum out of the tank and onto a sled.
@@ -182,14 +182,14 @@ pub fn Expedition.take_back_drum(edit self, id: SledId) {
   require @is_at_station(), @sleds[id].is_at(@camp())
   proved require @is_at_station(), @sleds[id].is_at(@camp())
   spec sled = (old @sleds)[id]
-  claim succeeds == (old @unloaded > 0 and sled.cargo is :fuel and sled.amount < 80)
+  claim succeeds == (old @in_tank > 0 and sled.cargo is :fuel and sled.amount < 80)
   claim if fails { identical(self, old self) }
-  claim if succeeds { @unloaded == old @unloaded - 1 }
+  claim if succeeds { @in_tank == old @in_tank - 1 }
   claim every other, was in old @sleds { other == id or @sleds[other] == was }
 
   check_can_take(@sleds[id])
-  if @unloaded == 0 { fail FuelRefusal.tank_empty }
-  @unloaded -= 1
+  if @in_tank == 0 { fail FuelRefusal.tank_empty }
+  @in_tank -= 1
   @sleds[id].amount += 1
 }
 
@@ -204,7 +204,7 @@ pub fn Expedition.pour_off(edit self, id: SledId) {
     taker is some(to) and sleds.is_poured(@sleds, old @sleds, id, to)
   }
 
-  claim @unloaded == old @unloaded and @ledger().delivered == (old self).ledger().delivered
+  claim @in_tank == old @in_tank and @ledger().delivered == (old self).ledger().delivered
 
   check_can_give(@sleds[id])
   to = sleds.fullest_with_room(@sleds, except: id) else fail FuelRefusal.others_full
@@ -224,7 +224,7 @@ pub fn Expedition.pour_onto(edit self, id: SledId) {
     giver is some(from) and sleds.is_poured(@sleds, old @sleds, from, id)
   }
 
-  claim @unloaded == old @unloaded and @ledger().delivered == (old self).ledger().delivered
+  claim @in_tank == old @in_tank and @ledger().delivered == (old self).ledger().delivered
 
   check_can_take(@sleds[id])
   from = sleds.emptiest_aboard(@sleds, :fuel, except: id) else fail FuelRefusal.others_empty
@@ -264,7 +264,7 @@ pub fn Expedition.drive(edit self) {
   }
 
   // That fuel comes off the sleds, and none of it out of the station's tank.
-  claim @unloaded == old @unloaded
+  claim @in_tank == old @in_tank
 
   // No tractor is overloaded.
   claim if succeeds and (old self).plan() is some(shown) {
@@ -317,7 +317,7 @@ pub fn Expedition.wait(edit self) {
       and sleds.total(@sleds, :hut) == sleds.total(old @sleds, :hut)
   }
 
-  claim @unloaded == old @unloaded and @order == old @order
+  claim @in_tank == old @in_tank and @order == old @order
 
   // Every sled stays as it's hitched, none gains anything, and no parked one is touched.
   claim every id, was in old @sleds {

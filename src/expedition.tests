@@ -17,14 +17,14 @@ pub fn staged(
   stage: Stage,
   day: Day,
   train: [Sled],
-  unloaded: Size = 0,
+  in_tank: Size = 0,
 ) -> Expedition {
   var all_sleds = copy train
   all_sleds.grow_to(sleds.sled_count, Sled { cargo: :food, amount: 0, place: :parked(route.coast) })
   var log = List.filled(stage, Cost { fuel: 0, food: 0, days: 0 })
   log[0].days = day - 1
-  log[0].fuel = starting_fuel - unloaded - train.sum(sled => sled.holds(:fuel))
-  Expedition { route: ground, order: tractors.heaviest_first, sleds: all_sleds, log, unloaded }
+  log[0].fuel = starting_fuel - in_tank - train.sum(sled => sled.holds(:fuel))
+  Expedition { route: ground, order: tractors.heaviest_first, sleds: all_sleds, log, in_tank }
 }
 
 pub fn fuel_sled(amount: sleds.Amount, place: Place = :hitched(:fox, :first)) -> Sled {

@@ -194,7 +194,7 @@ fn take_just_enough(edit journey: Expedition, edit rng: random.Rng) -> Bool {
     next = journey.plan() else panic("it's at the station")
     if next.refusal() is none and not estimate(journey).is_short() { return true }
     fuel_sleds.retain(id => journey.sleds[id].amount < Cargo.fuel.capacity)
-    if journey.unloaded == 0 { return false }
+    if journey.in_tank == 0 { return false }
     journey.take_back_drum(rng.choice(fuel_sleds) else return false)
   }
 }
@@ -209,7 +209,7 @@ fn expect_to_get_home(take journey: Expedition, stormy_route: route.RouteNumber?
     is_past_forecast = is_past_forecast or journey.day() + 1 > last_seen
     if is_past_forecast and stormy_route is some(other) {
       ground = route.Route { ..journey.route, number: other }
-      journey = expedition.staged(ground, journey.stage(), 30, journey.sleds, journey.unloaded)
+      journey = expedition.staged(ground, journey.stage(), 30, journey.sleds, journey.in_tank)
     }
 
     if not pilot.play_leg(edit journey, lays_depots: false) {

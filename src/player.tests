@@ -89,9 +89,9 @@ pub fn prepare_leg(edit state: App) {
 fn arrange_as(edit state: App, wanted: Expedition) {
   for at, tractor in wanted.order { _ = press_on(edit state, :tractor(tractor), "{at + 1}") }
   for id, sled in wanted.sleds {
-    unloaded = state.journey.sleds[id].amount - sled.amount
-    if unloaded > 0 {
-      _ = press_on(edit state, :sled(id), "U".repeat(unloaded / 10) + "u".repeat(unloaded % 10))
+    delivered = state.journey.sleds[id].amount - sled.amount
+    if delivered > 0 {
+      _ = press_on(edit state, :sled(id), "U".repeat(delivered / 10) + "u".repeat(delivered % 10))
     }
 
     if sled.place == state.journey.sleds[id].place { continue }

@@ -8,12 +8,12 @@ import ./sleds { Cargo, Place, Sled, SledId }
 import ./tractors { Tractor, Trip }
 import ./waiting
 
-// Fuel can go from sled to sled in any camp. So the search starts with all of it in a tank, and the
-// fuel sleds empty. Only the station's tank is real.
-data Tank { drums: Size, empty_sleds: Size, is_real: Bool }
+// Fuel can go from sled to sled in any camp. So the search starts with the fuel sleds empty, and
+// all the fuel that's in reach in one pool. `has_tank` is whether the camp is the station.
+data Pool { drums: Size, empty_sleds: Size, has_tank: Bool }
 
-// Without a real tank, the fuel that isn't hitched has to fit on the sleds that aren't.
-fn Tank.can_be_left(self) -> Bool { @is_real or @drums <= Cargo.fuel.capacity * @empty_sleds }
+// Where there's no tank, the fuel that isn't hitched has to fit on the sleds that aren't.
+fn Pool.can_be_left(self) -> Bool { @has_tank or @drums <= Cargo.fuel.capacity * @empty_sleds }
 
 const hauls: [Place; 6] = [
   :hitched(:ox, :first),
@@ -61,10 +61,10 @@ fn is_held_up(journey: Expedition) -> Bool {
   claim if result { has_no_way_on(journey) }
 
   next = journey.plan() else return false
-  can_go = can_leave(next, journey.camp(), journey.unloaded)
+  can_go = can_leave(next, journey.camp(), journey.in_tank)
   prove every later: Expedition {
     if later.is_rearranged_from(journey) and later.plan() is some(way) and way.is_allowed() {
-      is_way_out(way, next, journey.camp(), journey.unloaded)
+      is_way_out(way, next, journey.camp(), journey.in_tank)
     }
   } by {
     moves_give_a_way_out(journey, later)
@@ -80,9 +80,9 @@ pub spec fn has_no_way_on(journey: Expedition) -> Bool {
   }
 }
 
-fn can_leave(next: Plan, camp: Camp, unloaded: Size = 0) -> Bool {
+fn can_leave(next: Plan, camp: Camp, in_tank: Size = 0) -> Bool {
   claim every way: Plan {
-    if is_way_out(way, next, camp, unloaded) { result }
+    if is_way_out(way, next, camp, in_tank) { result }
   }
 
   var bare = copy next
@@ -91,18 +91,18 @@ fn can_leave(next: Plan, camp: Camp, unloaded: Size = 0) -> Bool {
   }
 
   useful = useful_sleds(next, camp)
-  tank = tank_at(next.sleds, camp, unloaded)
+  pool = pool_at(next.sleds, camp, in_tank)
   for order in tractors.all_orders {
     var trial = Plan { ..bare, order }
     prove every way: Plan {
-      if is_way_out(way, next, camp, unloaded) and way.order == order {
-        leads_to(trial, useful, 6, tank, goal_for(way, camp))
+      if is_way_out(way, next, camp, in_tank) and way.order == order {
+        leads_to(trial, useful, 6, pool, goal_for(way, camp))
       }
     } by {
-      search_starts_right(next, camp, unloaded, trial, useful, tank, way)
+      search_starts_right(next, camp, in_tank, trial, useful, pool, way)
     }
 
-    if can_complete(edit trial, useful, tank) { return true }
+    if can_complete(edit trial, useful, pool) { return true }
   }
 
   false
@@ -130,127 +130,127 @@ fn is_useful(sled: Sled, heading: route.Heading, camp: Camp) -> Bool {
 
 fn can_be_refilled(sled: Sled, camp: Camp) -> Bool { sled.cargo is :fuel and sled.is_at(camp) }
 
-fn tank_at(train: [Sled], camp: Camp, unloaded: Size) -> Tank {
-  is_real = camp == route.station
-  Tank {
-    drums: sleds.in_reach(train, camp, :fuel) + if is_real { unloaded } else { 0 },
+fn pool_at(train: [Sled], camp: Camp, in_tank: Size) -> Pool {
+  has_tank = camp == route.station
+  Pool {
+    drums: sleds.in_reach(train, camp, :fuel) + if has_tank { in_tank } else { 0 },
     empty_sleds: train.count(sled => can_be_refilled(sled, camp)),
-    is_real,
+    has_tank,
   }
 }
 
-// Whether hitching some of the `undecided` sleds, which are parked, and then some from the tank
+// Whether hitching some of the `undecided` sleds, which are parked, and then some from the pool
 // gives a plan that's allowed.
-fn can_complete(edit trial: Plan, undecided: [SledId], tank: Tank) -> Bool {
+fn can_complete(edit trial: Plan, undecided: [SledId], pool: Pool) -> Bool {
   claim every goal: Goal {
-    if leads_to(old trial, undecided, 6, tank, goal) { result }
+    if leads_to(old trial, undecided, 6, pool, goal) { result }
   }
 
   claim result or trial == old trial
 
   if trial.refusal() is none { return true }
-  if is_hopeless(trial, undecided, tank) { return false }
-  id = undecided.first() else return can_fuel(edit trial, hauls.size, tank)
+  if is_hopeless(trial, undecided, pool) { return false }
+  id = undecided.first() else return can_fuel(edit trial, hauls.size, pool)
 
   parked = trial.sleds[id].place
   for at, haul in hauls {
     invariant trial == old trial
     invariant every goal: Goal {
-      if leads_to(old trial, undecided, 6, tank, goal) {
+      if leads_to(old trial, undecided, 6, pool, goal) {
         every tried in 0..at { goal.way.sleds[id].place != hauls[tried] }
       }
     }
 
     trial.sleds[id].place = haul
     prove every goal: Goal {
-      if leads_to(old trial, undecided, 6, tank, goal) and goal.way.sleds[id].place == haul {
-        leads_to(trial, undecided[1..], 6, tank, goal)
+      if leads_to(old trial, undecided, 6, pool, goal) and goal.way.sleds[id].place == haul {
+        leads_to(trial, undecided[1..], 6, pool, goal)
       }
     } by {
-      hitching_keeps_the_goal(old trial, trial, undecided, tank, goal)
+      hitching_keeps_the_goal(old trial, trial, undecided, pool, goal)
     }
 
-    if can_complete(edit trial, undecided[1..], tank) { return true }
+    if can_complete(edit trial, undecided[1..], pool) { return true }
     trial.sleds[id].place = parked
   }
 
   prove every goal: Goal {
-    if leads_to(trial, undecided, 6, tank, goal) { leads_to(trial, undecided[1..], 6, tank, goal) }
+    if leads_to(trial, undecided, 6, pool, goal) { leads_to(trial, undecided[1..], 6, pool, goal) }
   } by {
-    leaving_keeps_the_goal(trial, undecided, tank, goal)
+    leaving_keeps_the_goal(trial, undecided, pool, goal)
   }
 
-  can_complete(edit trial, undecided[1..], tank)
+  can_complete(edit trial, undecided[1..], pool)
 }
 
-// Whether adding sleds that are filled from the tank, to `hauls[..open]`, gives a plan that's
+// Whether adding sleds that are filled from the pool, to `hauls[..open]`, gives a plan that's
 // allowed. It starts from the second trips, which a crew that's short of fuel rules out at once.
-fn can_fuel(edit trial: Plan, open: Size, tank: Tank) -> Bool {
+fn can_fuel(edit trial: Plan, open: Size, pool: Pool) -> Bool {
   claim every goal: Goal {
-    if leads_to(old trial, [], open, tank, goal) { result }
+    if leads_to(old trial, [], open, pool, goal) { result }
   }
 
   claim result or trial == old trial
 
   if trial.refusal() is none { return true }
   prove every goal: Goal {
-    if leads_to(trial, [], open, tank, goal) { open > 0 and tank.empty_sleds > 0 }
+    if leads_to(trial, [], open, pool, goal) { open > 0 and pool.empty_sleds > 0 }
   } by {
-    nothing_to_add_is_allowed(trial, open, tank, goal)
+    nothing_to_add_is_allowed(trial, open, pool, goal)
   }
 
-  if open == 0 or tank.empty_sleds == 0 or is_hopeless(trial, [], tank) { return false }
+  if open == 0 or pool.empty_sleds == 0 or is_hopeless(trial, [], pool) { return false }
 
   // On the last haul, there's no use in a sled that leaves the convoy short, unless it's full.
   missing = trial.cost().fuel - sleds.aboard(trial.sleds, :fuel)
   least = if open == 1 { missing.clamp(1, Cargo.fuel.capacity) } else { 1 }
   prove every goal: Goal {
-    if open == 1 and leads_to(trial, [], open, tank, goal) { goal.shares[0].drums >= missing }
+    if open == 1 and leads_to(trial, [], open, pool, goal) { goal.shares[0].drums >= missing }
   } by {
-    the_last_share_is_enough(trial, tank, goal)
+    the_last_share_is_enough(trial, pool, goal)
   }
 
-  most = min(tank.drums, Cargo.fuel.capacity)
+  most = min(pool.drums, Cargo.fuel.capacity)
   for drums in reverse least..most + 1 {
     invariant every goal: Goal {
-      if leads_to(old trial, [], open, tank, goal) { min(goal.shares[open - 1].drums, 80) < drums }
+      if leads_to(old trial, [], open, pool, goal) { min(goal.shares[open - 1].drums, 80) < drums }
     }
 
-    rest = Tank { ..tank, drums: tank.drums - drums, empty_sleds: tank.empty_sleds - 1 }
+    rest = Pool { ..pool, drums: pool.drums - drums, empty_sleds: pool.empty_sleds - 1 }
     if not rest.can_be_left() { continue }
     trial.sleds.push(Sled { cargo: :fuel, amount: drums, place: hauls[open - 1] })
 
     // Another sled on the same haul is dead weight unless this one is full.
     still_open = if drums == Cargo.fuel.capacity { open } else { open - 1 }
     prove every goal: Goal {
-      if leads_to(old trial, [], open, tank, goal)
+      if leads_to(old trial, [], open, pool, goal)
           and min(goal.shares[open - 1].drums, 80) == drums {
         leads_to(trial, [], still_open, rest, after_filling(goal, open - 1))
       }
     } by {
-      filling_keeps_the_goal(old trial, trial, open, tank, rest, drums, goal)
+      filling_keeps_the_goal(old trial, trial, open, pool, rest, drums, goal)
     }
 
     if can_fuel(edit trial, still_open, rest) { return true }
     _ = trial.sleds.pop()
   }
 
-  can_fuel(edit trial, open - 1, tank)
+  can_fuel(edit trial, open - 1, pool)
 }
 
 // Another sled never lightens a load or lowers a cost, so these can't be mended by hitching more.
-fn is_hopeless(trial: Plan, undecided: [SledId], tank: Tank) -> Bool {
+fn is_hopeless(trial: Plan, undecided: [SledId], pool: Pool) -> Bool {
   claim every goal: Goal {
     every open: Size {
-      if leads_to(trial, undecided, open, tank, goal) { not result }
+      if leads_to(trial, undecided, open, pool, goal) { not result }
     }
   } by {
-    a_goal_gives_hope(trial, undecided, open, tank, goal)
+    a_goal_gives_hope(trial, undecided, open, pool, goal)
   }
 
   cost = trial.cost()
   trial.overload() is not none
-    or most_aboard(trial, undecided, :fuel) + tank.drums < cost.fuel
+    or most_aboard(trial, undecided, :fuel) + pool.drums < cost.fuel
     or most_aboard(trial, undecided, :food) < cost.food + trial.handover
     or (trial.leg.heading is :south and most_aboard(trial, undecided, :hut) == 0)
 }

@@ -183,14 +183,14 @@ test "fuel that's too heavy to haul can only be left in a tank or on another sle
     }
   }
 
-  (tank, can_go) = each(
-    (Tank { drums: 80, empty_sleds: 1, is_real: false }, false),
-    (Tank { drums: 70, empty_sleds: 1, is_real: false }, true),
-    (Tank { drums: 80, empty_sleds: 1, is_real: true }, true),
-    (Tank { drums: 150, empty_sleds: 2, is_real: false }, true),
-    (Tank { drums: 160, empty_sleds: 2, is_real: false }, false),
+  (pool, can_go) = each(
+    (Pool { drums: 80, empty_sleds: 1, has_tank: false }, false),
+    (Pool { drums: 70, empty_sleds: 1, has_tank: false }, true),
+    (Pool { drums: 80, empty_sleds: 1, has_tank: true }, true),
+    (Pool { drums: 150, empty_sleds: 2, has_tank: false }, true),
+    (Pool { drums: 160, empty_sleds: 2, has_tank: false }, false),
   )
-  expect can_complete(edit next, [], tank) == can_go
+  expect can_complete(edit next, [], pool) == can_go
 }
 
 // The way home from the station, with the hut delivered.
@@ -230,8 +230,8 @@ test "sharing fuel between sleds can save a drum, in any camp, but only the stat
   expect not can_leave(at_station(last_climb, [15, 0], 12), route.station)
   expect not can_leave(at_station(last_climb, [16], 12), route.station)
   expect can_leave(plan_with(last_climb.reversed(), [16, 0], 12), here)
-  expect not can_leave(plan_with(last_climb.reversed(), [15, 0], 12), here, unloaded: 80)
-  expect not can_leave(plan_with(last_climb.reversed(), [16], 12), here, unloaded: 80)
+  expect not can_leave(plan_with(last_climb.reversed(), [15, 0], 12), here, in_tank: 80)
+  expect not can_leave(plan_with(last_climb.reversed(), [16], 12), here, in_tank: 80)
 }
 
 test "dregs on many sleds can be poured together in any camp" {
@@ -247,9 +247,9 @@ test "sleds in other camps are no help at the station" {
 }
 
 test "fuel in the tank counts, if there's a sled to put it on" {
-  expect can_leave(at_station(last_climb, [0], 12), route.station, unloaded: 300)
-  expect not can_leave(at_station(last_climb, [], 12), route.station, unloaded: 300)
-  expect not can_leave(at_station(last_climb, [80], 3), route.station, unloaded: 300)
+  expect can_leave(at_station(last_climb, [0], 12), route.station, in_tank: 300)
+  expect not can_leave(at_station(last_climb, [], 12), route.station, in_tank: 300)
+  expect not can_leave(at_station(last_climb, [80], 3), route.station, in_tank: 300)
 }
 
 // This is the worst case at the station, where nine sleds share a drum too few.
@@ -260,6 +260,6 @@ test "the ways of sharing the tank are searched in good time" {
     next.sleds.push(Sled { cargo: :food, amount: 4, place: :parked(route.station) })
   }
 
-  expect not can_leave(next, route.station, unloaded: 31)
-  expect can_leave(next, route.station, unloaded: 32)
+  expect not can_leave(next, route.station, in_tank: 31)
+  expect can_leave(next, route.station, in_tank: 32)
 }

@@ -151,7 +151,7 @@ test "u and l move fuel at the station" {
 
 test "fuel that's taken back onto a sled that's left at the station is delivered until it's hitched" {
   train = [fuel_sled(79), fuel_sled(0), food_sled(30)]
-  var state = app.showing(expedition.staged(route.Route.new(1), 6, 15, train, unloaded: 187))
+  var state = app.showing(expedition.staged(route.Route.new(1), 6, 15, train, in_tank: 187))
   _ = press_on(edit state, :sled(1), "d")
   screen = type_keys(edit state, "L").text()
   expect screen.contains("d Station    [10]")

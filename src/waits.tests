@@ -65,7 +65,7 @@ test "a wait says how much food the hitched sleds lack" {
 fn at_station_in_a_storm(drums: sleds.Amount, crates: sleds.Amount) -> App {
   ground = Route.new(weather.routes_with(15, "S....")[0])
   train = [fuel_sled(drums), food_sled(crates)]
-  app.showing(expedition.staged(ground, route.leg_count, 15, train, unloaded: 100))
+  app.showing(expedition.staged(ground, route.leg_count, 15, train, in_tank: 100))
 }
 
 test "fuel in the station's tank has to be loaded before a wait can burn it" {

@@ -5,7 +5,7 @@
 part of stranding
 
 // Whether `way` is allowed, and could be made from `next` by moves in this camp.
-spec fn is_way_out(way: Plan, next: Plan, camp: Camp, unloaded: Int) -> Bool {
+spec fn is_way_out(way: Plan, next: Plan, camp: Camp, in_tank: Int) -> Bool {
   next.sleds.size <= sleds.sled_count
     and way.leg == next.leg
     and way.handover == next.handover
@@ -13,14 +13,14 @@ spec fn is_way_out(way: Plan, next: Plan, camp: Camp, unloaded: Int) -> Bool {
     and sleds.are_rearranged(way.sleds, next.sleds, camp)
     and way.sleds.all(sled => sled.amount <= sled.cargo.capacity)
     and if camp == route.station {
-      refillable_in(way.sleds, camp) <= unloaded + refillable_in(next.sleds, camp)
+      refillable_in(way.sleds, camp) <= in_tank + refillable_in(next.sleds, camp)
     } else {
       refillable_in(way.sleds, camp) == refillable_in(next.sleds, camp)
     }
     and way.is_allowed()
 }
 
-// The fuel that a haul has still to get from the tank, and how many sleds the goal has it on.
+// The fuel that a haul has still to get from the pool, and how many sleds the goal has it on.
 spec data Share { drums: Int, sleds: Int }
 
 // `shares` has one for each of the hauls.
@@ -81,11 +81,11 @@ spec fn sleds_in(shares: [Share]) -> Int {
 
 // Whether the trial would carry what the goal does, with no load any heavier, once the undecided
 // sleds were put where the goal has them and the open hauls had their shares.
-spec fn leads_to(trial: Plan, undecided: [SledId], open: Int, tank: Tank, goal: Goal) -> Bool {
+spec fn leads_to(trial: Plan, undecided: [SledId], open: Int, pool: Pool, goal: Goal) -> Bool {
   way = goal.way
   is_same_leg(trial, way)
-    and trial.sleds.size + tank.empty_sleds <= 2 * sleds.sled_count
-    and can_supply(tank, open, goal.shares)
+    and trial.sleds.size + pool.empty_sleds <= 2 * sleds.sled_count
+    and can_supply(pool, open, goal.shares)
     and are_waiting(trial.sleds, undecided, way.sleds)
     and loads_fit(trial.sleds, undecided, goal)
     and cargo_adds_up(trial.sleds, undecided, goal)
@@ -100,13 +100,13 @@ spec fn is_same_leg(trial: Plan, way: Plan) -> Bool {
     and way.is_allowed()
 }
 
-spec fn can_supply(tank: Tank, open: Int, shares: [Share]) -> Bool {
+spec fn can_supply(pool: Pool, open: Int, shares: [Share]) -> Bool {
   shares.size == 6
     and 0 <= open <= 6
-    and drums_in(shares) <= tank.drums
-    and sleds_in(shares) <= tank.empty_sleds
-    and (tank.is_real
-      or tank.drums - drums_in(shares) <= 80 * (tank.empty_sleds - sleds_in(shares)))
+    and drums_in(shares) <= pool.drums
+    and sleds_in(shares) <= pool.empty_sleds
+    and (pool.has_tank
+      or pool.drums - drums_in(shares) <= 80 * (pool.empty_sleds - sleds_in(shares)))
     and every at in 0..6 {
       0 <= shares[at].drums <= 80 * shares[at].sleds and (at < open or shares[at].drums == 0)
     }
@@ -146,7 +146,7 @@ spec fn cargo_adds_up(train: [Sled], undecided: [SledId], goal: Goal) -> Bool {
 proof fn moves_give_a_way_out(journey: Expedition, later: Expedition) {
   require later.is_rearranged_from(journey)
   claim if journey.plan() is some(next) and later.plan() is some(way) and way.is_allowed() {
-    is_way_out(way, next, journey.camp(), journey.unloaded)
+    is_way_out(way, next, journey.camp(), journey.in_tank)
   }
 
   depots_stay_out_of_reach(later.sleds, journey.sleds, journey.camp(), journey.sleds.size)
@@ -196,13 +196,13 @@ spec fn goal_for(way: Plan, camp: Camp) -> Goal { Goal { way, shares: shares_of(
 proof fn search_starts_right(
   next: Plan,
   camp: Camp,
-  unloaded: Size,
+  in_tank: Size,
   trial: Plan,
   useful: [SledId],
-  tank: Tank,
+  pool: Pool,
   way: Plan,
 ) {
-  require is_way_out(way, next, camp, unloaded)
+  require is_way_out(way, next, camp, in_tank)
   require trial.leg == next.leg, trial.handover == next.handover, trial.order == way.order
   require trial.forecast == next.forecast, trial.sleds.size == next.sleds.size
   require every id, sled in trial.sleds {
@@ -212,8 +212,8 @@ proof fn search_starts_right(
   }
 
   require is_permutation(useful, useful_among(next, camp, next.sleds.size))
-  require tank == tank_at(next.sleds, camp, unloaded)
-  claim leads_to(trial, useful, 6, tank, goal_for(way, camp))
+  require pool == pool_at(next.sleds, camp, in_tank)
+  claim leads_to(trial, useful, 6, pool, goal_for(way, camp))
 
   size = next.sleds.size
   goal = goal_for(way, camp)
@@ -221,16 +221,16 @@ proof fn search_starts_right(
   prove way.sleds[..size] == way.sleds
   prove next.sleds[..size] == next.sleds
   prove is_same_leg(trial, way)
-  shares_are_sound(next, camp, unloaded, way, size)
-  the_rest_is_on_parked_sleds(next, camp, unloaded, way, size)
+  shares_are_sound(next, camp, in_tank, way, size)
+  the_rest_is_on_parked_sleds(next, camp, in_tank, way, size)
   prove refillable_in(next.sleds, camp) == sleds.in_reach(next.sleds, camp, :fuel)
-  prove tank.empty_sleds == next.sleds.count(sled => can_be_refilled(sled, camp))
+  prove pool.empty_sleds == next.sleds.count(sled => can_be_refilled(sled, camp))
   prove every at in 0..6 { goal.shares[at] == share_of(way.sleds, camp, hauls[at]) } by { cases at }
   prove every at in 0..6 { 0 <= goal.shares[at].drums <= 80 * goal.shares[at].sleds } by {
     share_fits_its_sleds(way.sleds, camp, hauls[at])
   }
 
-  prove can_supply(tank, 6, goal.shares)
+  prove can_supply(pool, 6, goal.shares)
   useful_are_listed_once(next, camp, size)
   prove every id in useful {
     listed.has(id) and useful.count_of(id) == listed.count_of(id)
@@ -244,7 +244,7 @@ proof fn search_starts_right(
           + 10 * goal.shares[at].sleds
         <= load_on(way.sleds, hauls[at])
   } by {
-    loads_fit_at_first(next, camp, unloaded, way, hauls[at], size)
+    loads_fit_at_first(next, camp, in_tank, way, hauls[at], size)
     permutation_sum(useful, listed, id => weight_on(sled_at(way.sleds, id), hauls[at]))
   }
 
@@ -255,7 +255,7 @@ proof fn search_starts_right(
           + (if cargo is :fuel { drums_in(goal.shares) } else { 0 })
         == carried(way.sleds, cargo)
   } by {
-    cargo_adds_up_at_first(next, camp, unloaded, way, cargo, size)
+    cargo_adds_up_at_first(next, camp, in_tank, way, cargo, size)
     permutation_sum(useful, listed, id => carries(sled_at(way.sleds, id), cargo))
   }
 }
@@ -276,20 +276,20 @@ proof fn share_fits_its_sleds(train: [Sled], camp: Camp, haul: Place) {
   claim 0 <= share_of(train, camp, haul).drums <= 80 * share_of(train, camp, haul).sleds
 }
 
-proof fn shares_are_sound(next: Plan, camp: Camp, unloaded: Int, way: Plan, count: Int) {
-  require is_way_out(way, next, camp, unloaded), 0 <= count <= next.sleds.size
+proof fn shares_are_sound(next: Plan, camp: Camp, in_tank: Int, way: Plan, count: Int) {
+  require is_way_out(way, next, camp, in_tank), 0 <= count <= next.sleds.size
   claim drums_in(shares_of(way.sleds[..count], camp)) == carried(way.sleds[..count], :fuel)
   claim sleds_in(shares_of(way.sleds[..count], camp)) == hitched_fuel_sleds(way.sleds[..count])
 
-  if count > 0 { shares_are_sound(next, camp, unloaded, way, count - 1) }
+  if count > 0 { shares_are_sound(next, camp, in_tank, way, count - 1) }
 }
 
 spec fn hitched_fuel_sleds(train: [Sled]) -> Int {
   train.count(sled => sled.is_hitched() and sled.cargo is :fuel)
 }
 
-proof fn the_rest_is_on_parked_sleds(next: Plan, camp: Camp, unloaded: Int, way: Plan, count: Int) {
-  require is_way_out(way, next, camp, unloaded), 0 <= count <= next.sleds.size
+proof fn the_rest_is_on_parked_sleds(next: Plan, camp: Camp, in_tank: Int, way: Plan, count: Int) {
+  require is_way_out(way, next, camp, in_tank), 0 <= count <= next.sleds.size
 
   spec in_camp = next.sleds[..count].count(sled => can_be_refilled(sled, camp))
   claim 0
@@ -297,19 +297,19 @@ proof fn the_rest_is_on_parked_sleds(next: Plan, camp: Camp, unloaded: Int, way:
     <= 80 * (in_camp - hitched_fuel_sleds(way.sleds[..count]))
 
   if count > 0 {
-    the_rest_is_on_parked_sleds(next, camp, unloaded, way, count - 1)
+    the_rest_is_on_parked_sleds(next, camp, in_tank, way, count - 1)
   }
 }
 
 proof fn loads_fit_at_first(
   next: Plan,
   camp: Camp,
-  unloaded: Int,
+  in_tank: Int,
   way: Plan,
   haul: Place,
   count: Int,
 ) {
-  require is_way_out(way, next, camp, unloaded), 0 <= count <= next.sleds.size
+  require is_way_out(way, next, camp, in_tank), 0 <= count <= next.sleds.size
 
   spec share = share_of(way.sleds[..count], camp, haul)
   claim load_to_come(way.sleds, useful_among(next, camp, count), haul)
@@ -318,19 +318,19 @@ proof fn loads_fit_at_first(
     <= load_on(way.sleds[..count], haul)
 
   if count > 0 {
-    loads_fit_at_first(next, camp, unloaded, way, haul, count - 1)
+    loads_fit_at_first(next, camp, in_tank, way, haul, count - 1)
   }
 }
 
 proof fn cargo_adds_up_at_first(
   next: Plan,
   camp: Camp,
-  unloaded: Int,
+  in_tank: Int,
   way: Plan,
   cargo: Cargo,
   count: Int,
 ) {
-  require is_way_out(way, next, camp, unloaded), 0 <= count <= next.sleds.size
+  require is_way_out(way, next, camp, in_tank), 0 <= count <= next.sleds.size
   claim cargo_to_come(way.sleds, useful_among(next, camp, count), cargo)
     == if cargo is :fuel { 0 } else { carried(way.sleds[..count], cargo) }
 
@@ -338,7 +338,7 @@ proof fn cargo_adds_up_at_first(
 
   if count > 0 {
     prove carries(way.sleds[count - 1], :hut) <= carried(way.sleds, :hut)
-    cargo_adds_up_at_first(next, camp, unloaded, way, cargo, count - 1)
+    cargo_adds_up_at_first(next, camp, in_tank, way, cargo, count - 1)
   }
 }
 
@@ -346,22 +346,22 @@ proof fn hitching_keeps_the_goal(
   before: Plan,
   after: Plan,
   undecided: [SledId],
-  tank: Tank,
+  pool: Pool,
   goal: Goal,
 ) {
-  require undecided.size > 0, leads_to(before, undecided, 6, tank, goal)
+  require undecided.size > 0, leads_to(before, undecided, 6, pool, goal)
   require after == Plan {
     ..before,
     sleds: before.sleds.with_item_at(undecided[0], goal.way.sleds[undecided[0]]),
   }
 
-  claim leads_to(after, undecided[1..], 6, tank, goal)
+  claim leads_to(after, undecided[1..], 6, pool, goal)
 }
 
-proof fn leaving_keeps_the_goal(trial: Plan, undecided: [SledId], tank: Tank, goal: Goal) {
-  require undecided.size > 0, leads_to(trial, undecided, 6, tank, goal)
+proof fn leaving_keeps_the_goal(trial: Plan, undecided: [SledId], pool: Pool, goal: Goal) {
+  require undecided.size > 0, leads_to(trial, undecided, 6, pool, goal)
   require not goal.way.sleds[undecided[0]].is_hitched()
-  claim leads_to(trial, undecided[1..], 6, tank, goal)
+  claim leads_to(trial, undecided[1..], 6, pool, goal)
 }
 
 // The goal once one sled has taken as much of this haul's share as it can.
@@ -375,19 +375,19 @@ proof fn filling_keeps_the_goal(
   before: Plan,
   after: Plan,
   open: Int,
-  tank: Tank,
-  rest: Tank,
+  pool: Pool,
+  rest: Pool,
   drums: Int,
   goal: Goal,
 ) {
-  require open > 0, leads_to(before, [], open, tank, goal)
+  require open > 0, leads_to(before, [], open, pool, goal)
   require drums > 0, drums == min(goal.shares[open - 1].drums, 80)
   require after.leg == before.leg, after.order == before.order, after.handover == before.handover
   require after.forecast == before.forecast
   require after.sleds
     == before.sleds + [Sled { cargo: :fuel, amount: drums, place: hauls[open - 1] }]
-  require rest.drums == tank.drums - drums, rest.empty_sleds == tank.empty_sleds - 1
-  require rest.is_real == tank.is_real
+  require rest.drums == pool.drums - drums, rest.empty_sleds == pool.empty_sleds - 1
+  require rest.has_tank == pool.has_tank
   claim leads_to(
     after,
     [],
@@ -397,11 +397,11 @@ proof fn filling_keeps_the_goal(
   )
 }
 
-proof fn nothing_to_add_is_allowed(trial: Plan, open: Int, tank: Tank, goal: Goal) {
-  require leads_to(trial, [], open, tank, goal)
-  claim if open == 0 or tank.empty_sleds == 0 { trial.is_allowed() }
+proof fn nothing_to_add_is_allowed(trial: Plan, open: Int, pool: Pool, goal: Goal) {
+  require leads_to(trial, [], open, pool, goal)
+  claim if open == 0 or pool.empty_sleds == 0 { trial.is_allowed() }
 
-  prove if open == 0 or tank.empty_sleds == 0 { drums_in(goal.shares) == 0 }
+  prove if open == 0 or pool.empty_sleds == 0 { drums_in(goal.shares) == 0 }
 
   aboard_is_carried(trial.sleds)
   aboard_is_carried(goal.way.sleds)
@@ -409,8 +409,8 @@ proof fn nothing_to_add_is_allowed(trial: Plan, open: Int, tank: Tank, goal: Goa
 }
 
 // The last haul's share makes up all that the trial is short of.
-proof fn the_last_share_is_enough(trial: Plan, tank: Tank, goal: Goal) {
-  require leads_to(trial, [], 1, tank, goal)
+proof fn the_last_share_is_enough(trial: Plan, pool: Pool, goal: Goal) {
+  require leads_to(trial, [], 1, pool, goal)
   claim sleds.aboard(trial.sleds, :fuel) + goal.shares[0].drums >= trial.fuel_needed()
 
   aboard_is_carried(trial.sleds)
@@ -423,10 +423,10 @@ spec fn within_reach(train: [Sled], undecided: [SledId], cargo: Cargo) -> Int {
 }
 
 // None of the tests in `is_hopeless` rules out a trial that leads to a goal.
-proof fn a_goal_gives_hope(trial: Plan, undecided: [SledId], open: Int, tank: Tank, goal: Goal) {
-  require leads_to(trial, undecided, open, tank, goal)
+proof fn a_goal_gives_hope(trial: Plan, undecided: [SledId], open: Int, pool: Pool, goal: Goal) {
+  require leads_to(trial, undecided, open, pool, goal)
   claim trial.is_within_limits()
-  claim within_reach(trial.sleds, undecided, :fuel) + tank.drums >= trial.fuel_needed()
+  claim within_reach(trial.sleds, undecided, :fuel) + pool.drums >= trial.fuel_needed()
   claim within_reach(trial.sleds, undecided, :food) >= trial.food_needed() + trial.handover
   claim trial.leg.heading is :home or within_reach(trial.sleds, undecided, :hut) > 0
 
