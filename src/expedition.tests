@@ -1,4 +1,5 @@
 import ./plan { Refusal }
+import ./setup { food_sled, fuel_sled }
 
 // The convoy at some stage, with the hut where it belongs, two fuel sleds and one of food. The rest
 // never left the coast.
@@ -25,14 +26,6 @@ pub fn staged(
   log[0].days = day - 1
   log[0].fuel = starting_fuel - in_tank - train.sum(sled => sled.holds(:fuel))
   Expedition { route: ground, order: tractors.heaviest_first, sleds: all_sleds, log, in_tank }
-}
-
-pub fn fuel_sled(amount: sleds.Amount, place: Place = :hitched(:fox, :first)) -> Sled {
-  Sled { cargo: :fuel, amount, place }
-}
-
-pub fn food_sled(amount: sleds.Amount, place: Place = :hitched(:fox, :first)) -> Sled {
-  Sled { cargo: :food, amount, place }
 }
 
 test "all the fuel starts aboard" {
@@ -108,7 +101,7 @@ test "the last leg ends at the coast" {
 
 // At Camp 2 on day 9, with this weather from today on.
 pub fn in_weather(pattern: Str, train: [Sled]) -> Expedition {
-  staged(Route.new(weather.routes_with(9, pattern)[0]), 2, 9, train)
+  staged(Route.new(setup.routes_with(9, pattern)[0]), 2, 9, train)
 }
 
 test "a wait comes from the emptiest hitched sleds, and leaves the hitching and the depot alone" {

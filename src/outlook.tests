@@ -1,5 +1,5 @@
 import random
-import ./expedition { food_sled, fuel_sled }
+import ./setup { food_sled, fuel_sled }
 import ./pilot
 
 fn drive_all(edit journey: Expedition) {
@@ -51,7 +51,7 @@ test "the spare fuel is what's left after this leg as it's hitched, and the late
 
 // At the station on day 15, on route 1's ground, with this weather from today on.
 pub fn at_station_on_day_15(pattern: Str) -> Expedition {
-  ground = route.Route { ..route.Route.new(1), number: weather.routes_with(15, pattern)[0] }
+  ground = route.Route { ..route.Route.new(1), number: setup.routes_with(15, pattern)[0] }
   train = [fuel_sled(80), fuel_sled(80), food_sled(30)]
   expedition.staged(ground, route.leg_count, 15, train)
 }
@@ -98,7 +98,7 @@ test "a storm in the forecast counts against the leg on its day, even for a gamb
 }
 
 test "on the way south, the legs still to drive push the way home out of the forecast" {
-  ground = route.Route { ..route.Route.new(1), number: weather.routes_with(11, "........")[0] }
+  ground = route.Route { ..route.Route.new(1), number: setup.routes_with(11, "........")[0] }
   (stage, trip, skies) = each(
     (5, tractors.Trip.first, "..SSSS"),
     (5, :second, ".SSSSS"),
@@ -222,7 +222,7 @@ test "a crew that's told that it has enough gets home, wherever its fuel is and 
   set_time_limit(120s)
   var rng = random.new(each(0, 1, 2, 16)), journeys = 0
   pours_per_camp = each(0, 4)
-  stormy_route = weather.routes_with(30, "S")[0]
+  stormy_route = setup.routes_with(30, "S")[0]
   for number in 1..=route.route_count {
     var journey = Expedition.new(number)
     if not wander_south(edit journey, edit rng, pours_per_camp) { continue }

@@ -1,3 +1,5 @@
+import ./setup { heavy_train, storm_in }
+
 const ice = Leg { km: 70, snow: :hard, slope: :flat }
 
 // The Ox has the hut, the Elk the food, and the Fox the fuel.
@@ -60,24 +62,8 @@ test "the leg's fuel and food have to be hitched" {
   expect plan.refusal() == :short_of_fuel(20)
 }
 
-// The Ox pulls 190, the Elk 350 and the Fox 220.
-pub fn heavy_train() -> List<Sled> {
-  var train: List<Sled> = [Sled.full(:hut, :hitched(:ox, :first))]
-  for tractor in [Tractor.fox, :fox, :elk, :elk, :elk, :ox] {
-    train.push(Sled.full(:fuel, :hitched(tractor, :first)))
-  }
-
-  for tractor in [Tractor.elk, :elk, :fox] {
-    train.push(Sled.full(:food, :hitched(tractor, :first)))
-  }
-
-  train
-}
-
-// 60 km of flat, drifted snow, with a storm on one day, counted from today.
-fn heavy_plan(storm_in: Int) -> Plan {
-  var forecast = weather.all_calm
-  forecast[storm_in] = :storm
+// The heavy train, with 60 km of flat, drifted snow ahead.
+fn heavy_plan(forecast: Forecast) -> Plan {
   Plan {
     leg: Leg { km: 60, snow: :drifted, slope: :flat },
     order: tractors.heaviest_first,
@@ -89,20 +75,20 @@ fn heavy_plan(storm_in: Int) -> Plan {
 fn limits(plan: Plan) -> List<Int> { plan.order.map(tractor => plan.limit(tractor, :first)) }
 
 test "a leg is calm if today and tomorrow are" {
-  plan = heavy_plan(storm_in: each(2..6))
+  plan = heavy_plan(storm_in(each(2..6)))
   expect plan.order.map(tractor => Int(plan.load(tractor, :first))) == [190, 350, 220]
   expect limits(plan) == [431, 424, 297] and plan.cost() == Cost { fuel: 45, food: 4, days: 2 }
 }
 
 test "a storm today or tomorrow lowers the limits and raises the burns" {
-  plan = heavy_plan(storm_in: each(0, 1))
+  plan = heavy_plan(storm_in(each(0, 1)))
   expect limits(plan) == [276, 381, 288] and plan.refusal() is none
   expect plan.order.map(tractor => Int(plan.burn(tractor, :first))) == [27, 19, 10]
   expect plan.cost() == Cost { fuel: 56, food: 4, days: 2, is_stormy: true }
 }
 
 test "a load that's fine in calm weather can be too much in a storm" {
-  var plan = heavy_plan(storm_in: 1)
+  var plan = heavy_plan(storm_in(1))
   plan.sleds.push(Sled.full(:fuel, :hitched(:ox, :first)))
   expect plan.load(:ox, :first) == 280 and plan.refusal() == :overloaded(:ox, :first)
   plan.forecast = weather.all_calm
@@ -110,14 +96,14 @@ test "a load that's fine in calm weather can be too much in a storm" {
 }
 
 test "a second trip can run a calm leg into a storm" {
-  var plan = heavy_plan(storm_in: each(2, 3))
+  var plan = heavy_plan(storm_in(each(2, 3)))
   plan.sleds[1].place = :hitched(:fox, :second)
   expect plan.limit(:ox, :first) == 276
   expect plan.cost() == Cost { fuel: 62, food: 8, days: 4, is_stormy: true }
 }
 
 test "a second trip is calm if the storm comes on the fifth day" {
-  var plan = heavy_plan(storm_in: 4)
+  var plan = heavy_plan(storm_in(4))
   plan.sleds[1].place = :hitched(:fox, :second)
   expect plan.cost() == Cost { fuel: 51, food: 8, days: 4 }
 }

@@ -2,21 +2,20 @@
 import random
 import ./audit
 import ./app { App, Pick }
-import ./expedition { food_sled, fuel_sled }
+import ./expedition
+import ./setup { food_sled, fuel_sled, hut }
 import ./player { press_on, type_keys }
 import ./route { Route, Stage }
 import ./sleds { Place, Sled, SledId }
-import ./weather
 
 const no_room = "No other hitched sled has room for fuel."
 const no_fuel = "No other hitched sled has fuel."
-const hut = Sled.full(:hut, :hitched(:ox, :first))
 
 // At this stage of a route that's all 60 km of flat, drifted snow, with no storm in sight. The
 // sleds keep their ids, and there's food, and the hut if it's needed, after them.
 fn camped(stage: Stage, train: List<Sled>) -> App {
   legs = [route.Leg { km: 60, snow: :drifted, slope: :flat }; route.leg_count]
-  ground = Route { number: weather.routes_with(9, "....")[0], legs }
+  ground = Route { number: setup.routes_with(9, "....")[0], legs }
   var all_sleds = train + [food_sled(30, :hitched(:elk, :first)), food_sled(30)]
   if stage < route.leg_count { all_sleds.push(hut) }
   app.showing(expedition.staged(ground, stage, 9, all_sleds))
@@ -186,7 +185,7 @@ test "the keys pour as the rule says, with ties and with sleds in this depot and
 // At Camp 1 on the way home, with 80 km of hard ice to go downhill, and no storm to wait out.
 fn one_leg_from_home(train: List<Sled>) -> App {
   legs = [route.Leg { km: 80, snow: :hard, slope: :steep }; route.leg_count]
-  ground = Route { number: weather.routes_with(27, "....")[0], legs }
+  ground = Route { number: setup.routes_with(27, "....")[0], legs }
   app.showing(expedition.staged(ground, 11, 27, train + [food_sled(12, :hitched(:elk, :first))]))
 }
 

@@ -1,4 +1,4 @@
-import ./expedition { food_sled, fuel_sled }
+import ./setup { food_sled, fuel_sled, storm_in }
 import ./route { Leg }
 import ./weather { Forecast }
 import ./sleds { Place, Sled }
@@ -81,8 +81,7 @@ test "the search and a full enumeration agree on any leg" (
 
 test "the search and a full enumeration agree on the last drum in a storm, or with one coming" {
   set_time_limit(120s)
-  var forecast = weather.all_calm
-  forecast[each(0, 2)] = :storm
+  forecast = storm_in(each(0, 2))
   for ground in route.Route.new(1).legs {
     for leg in [ground, ground.reversed()] {
       var next = Plan { ..plan_with(leg, [9, 0], 8), forecast }
@@ -112,7 +111,7 @@ fn can_wait_by_moves(take journey: Expedition) -> Bool {
 
 test "a crew that can't drive is stranded just if no moves let it wait" {
   stage = each(3, 6, 9)
-  ground = route.Route.new(weather.routes_with(15, each("S", "...S", "....S"))[0])
+  ground = route.Route.new(setup.routes_with(15, each("S", "...S", "....S"))[0])
   depot = Place.parked(each(route.camp_at(stage), 2))
   for (hitched, left, in_tank) in [
     (3, 0, 0),

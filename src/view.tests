@@ -1,7 +1,7 @@
 import random
 import ./app
 import ./audit
-import ./expedition { food_sled, fuel_sled }
+import ./setup { food_sled, fuel_sled, heavy_train, hut }
 import ./weather
 import ./pilot
 import ./player {
@@ -219,7 +219,7 @@ test "the screen is the same whatever the weather is beyond the forecast" {
   (forecast, keys) = (each("......", "..SS..", "S....S"), each("", "\r", "{right}t", "{right}t\r"))
   start = outlook.at_station_on_day_15(forecast)
   var screens = Set<List<List<tui.Run>>>(), futures = Set<weather.Forecast>()
-  for number in weather.routes_with(15, forecast).filter(number => number >= 100) {
+  for number in setup.routes_with(15, forecast).filter(number => number >= 100) {
     ground = route.Route { ..start.route, number }
     var state = app.showing(expedition.staged(ground, route.leg_count, 15, start.sleds))
     var rows = type_keys(edit state, keys).runs()
@@ -452,8 +452,7 @@ test "a crew that can't feed the station is told so" {
 
 // At Camp 5 on route 1's ground, with no storm in sight.
 fn nearing_the_station(train: List<sleds.Sled>) -> App {
-  ground = route.Route { ..route.Route.new(1), number: weather.routes_with(11, "......")[0] }
-  hut = sleds.Sled.full(:hut, :hitched(:ox, :first))
+  ground = route.Route { ..route.Route.new(1), number: setup.routes_with(11, "......")[0] }
   app.showing(expedition.staged(ground, 5, 11, train + [hut, food_sled(10), food_sled(30)]))
 }
 
@@ -492,8 +491,8 @@ test "the screen is true all through a journey with depots and second trips" {
 // a full one behind the Fox.
 fn heavy_on_day_9(pattern: Str) -> App {
   legs = [route.Leg { km: 60, snow: :drifted, slope: :flat }; route.leg_count]
-  ground = route.Route { number: weather.routes_with(9, pattern)[0], legs }
-  app.showing(expedition.staged(ground, 2, 9, plan.heavy_train()))
+  ground = route.Route { number: setup.routes_with(9, pattern)[0], legs }
+  app.showing(expedition.staged(ground, 2, 9, heavy_train()))
 }
 
 test "a second trip runs a calm leg into a storm, and the cost line and the dialog say so" {
@@ -516,7 +515,7 @@ test "the same second trip is calm if the storm begins a day later" {
 test "a storm leaves nothing behind" {
   var state = heavy_on_day_9("S...")
   expect type_keys(edit state, "").text().contains("(stormy): 56 fuel, 4 food, 2 days")
-  state = app.showing(expedition.staged(state.journey.route, 2, 10, plan.heavy_train()))
+  state = app.showing(expedition.staged(state.journey.route, 2, 10, heavy_train()))
   expect type_keys(edit state, "").text().contains("To Camp 3: 45 fuel, 4 food, 2 days")
 }
 

@@ -1,8 +1,4 @@
-fn storm_in(days: Int) -> Forecast {
-  var forecast = weather.all_calm
-  forecast[days] = :storm
-  forecast
-}
+import ./setup { storm_in }
 
 test "a wait needs a storm today or in the next three days" {
   expect refusal(storm_in(each(0..4)), 3, 2) is none

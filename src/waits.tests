@@ -3,12 +3,12 @@ import random
 import extra/tui
 import ./app { App }
 import ./audit
-import ./expedition { Expedition, food_sled, fuel_sled }
+import ./expedition { Expedition }
 import ./outlook
 import ./player { press_on, type_keys }
 import ./route { Route }
 import ./weather
-import ./plan
+import ./setup { behind, food_sled, fuel_sled, heavy_train, hut }
 import ./sleds { Sled }
 import ./tractors { Order, Tractor }
 
@@ -24,7 +24,7 @@ test "on day 1 there's no storm to wait out, and the first leg costs what it alw
 test "w is for a storm that begins in three days, but not in four" {
   (pattern, answer) =
     each(("...S", "Wait a day in camp?"), ("....S", "There's no storm to wait out"))
-  var state = app.showing(expedition.in_weather(pattern, plan.heavy_train()))
+  var state = app.showing(expedition.in_weather(pattern, heavy_train()))
   expect type_keys(edit state, "w").text().contains(answer)
 }
 
@@ -35,7 +35,7 @@ test "w shows the cost, and only y pays it" {
     food_sled(1),
     food_sled(30),
     fuel_sled(40, :parked(2)),
-    Sled.full(:hut, :hitched(:ox, :first)),
+    hut,
   ]
   var state = app.showing(expedition.in_weather("SS....S", train))
   before = copy state
@@ -50,20 +50,20 @@ test "w shows the cost, and only y pays it" {
 }
 
 test "a window that shrinks over a wait's cost can't accept it" {
-  var state = app.showing(expedition.in_weather("S", plan.heavy_train()))
+  var state = app.showing(expedition.in_weather("S", heavy_train()))
   _ = type_keys(edit state, "w")
   _ = type_keys(edit state, "y", each((79, 24), (80, 23)))
   expect state.journey.days_waited == 0
 }
 
 test "a wait says how much food the hitched sleds lack" {
-  var state = app.showing(expedition.in_weather("S", plan.heavy_train()))
+  var state = app.showing(expedition.in_weather("S", heavy_train()))
   for id in 7..10 { _ = press_on(edit state, :sled(id), "d") }
   expect type_keys(edit state, "w").text().contains("2 crates of food short of a day's wait.")
 }
 
 fn at_station_in_a_storm(drums: sleds.Amount, crates: sleds.Amount) -> App {
-  ground = Route.new(weather.routes_with(15, "S....")[0])
+  ground = Route.new(setup.routes_with(15, "S....")[0])
   train = [fuel_sled(drums), food_sled(crates)]
   app.showing(expedition.staged(ground, route.leg_count, 15, train, in_tank: 100))
 }
@@ -89,7 +89,7 @@ test "a crew with fuel in the tank isn't stranded by a wait, until its food runs
 // At Camp 1 on the way home, with 60 km of flat, soft snow to go, on the last day of a storm.
 fn one_leg_from_home(drums: sleds.Amount) -> App {
   legs = [route.Leg { km: 60, snow: :soft, slope: :flat }; route.leg_count]
-  ground = Route { number: weather.routes_with(27, "S.")[0], legs }
+  ground = Route { number: setup.routes_with(27, "S.")[0], legs }
   app.showing(expedition.staged(ground, 11, 27, [fuel_sled(drums), food_sled(8)]))
 }
 
@@ -129,8 +129,6 @@ test "the ending totals the waiting, so that the page adds up" {
   expect screen.contains("Day 28\n") and screen.contains("Waiting              9     6     3")
   expect screen.contains("{journey.log.sum(cost => cost.fuel) + 9} burned")
 }
-
-fn behind(tractor: Tractor) -> sleds.Place { :hitched(tractor, :first) }
 
 fn in_camp(
   number: route.RouteNumber,
@@ -303,7 +301,7 @@ test "on the way south, the dialog gives the fuel from the station and the food 
     17,
     [:ox, :elk, :fox],
     [
-      Sled.full(:hut, behind(:ox)),
+      hut,
       fuel_sled(80, behind(:ox)),
       fuel_sled(80, behind(:ox)),
       food_sled(30, behind(:ox)),
@@ -334,7 +332,7 @@ test "the dialog is the same whatever the day that tomorrow's forecast adds will
   train = [fuel_sled(80), fuel_sled(80), food_sled(30), food_sled(30)]
   var screens = Set<List<List<tui.Run>>>()
   for added in [".", "S"] {
-    number = weather.routes_with(25, pattern + added).last() else panic("no route has that weather")
+    number = setup.routes_with(25, pattern + added).last() else panic("no route has that weather")
     var state = app.showing(expedition.staged(Route { ..Route.new(1), number }, stage, 25, train))
     var rows = type_keys(edit state, "w").runs()
     for edit run in rows[0] { run.text = run.text.replace("Route {number}", "Route") }

@@ -1,16 +1,3 @@
-// The routes whose weather from `day` on is this, with a dot for a calm day and an S for a storm.
-pub fn routes_with(day: Day, pattern: Str) -> List<RouteNumber> {
-  var found = List<RouteNumber>()
-  for number in 1..=route.route_count {
-    skies = List.filled_by(pattern.size, ahead => sky_on(number, day + ahead))
-    if skies.map(sky => if sky is :storm { "S" } else { "." }).join("") == pattern {
-      found.push(number)
-    }
-  }
-
-  found
-}
-
 // The lengths of the first spells, which begin with a calm one.
 fn spells(number: RouteNumber) -> List<Int> {
   var lengths: List<Int> = [0], sky = Sky.calm
