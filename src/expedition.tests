@@ -1,5 +1,23 @@
 import ./plan { Refusal }
-import ./setup { food_sled, fuel_sled }
+import ./setup { Crew, food_sled, fuel_sled }
+
+// Tests use `setup.Crew`, which calls this, since only this module may build an Expedition. The
+// first leg is charged with all the days, and with the fuel that's missing.
+pub fn staged(
+  ground: Route,
+  stage: Stage,
+  day: Day,
+  order: Order,
+  train: [Sled],
+  in_tank: Size,
+) -> Expedition {
+  var all_sleds = copy train
+  all_sleds.grow_to(sleds.sled_count, Sled { cargo: :food, amount: 0, place: :parked(route.coast) })
+  var log = List.filled(stage, Cost { fuel: 0, food: 0, days: 0 })
+  log[0].days = day - 1
+  log[0].fuel = starting_fuel - in_tank - train.sum(sled => sled.holds(:fuel))
+  Expedition { route: ground, order, sleds: all_sleds, log, in_tank }
+}
 
 // The convoy at some stage, with the hut where it belongs, two fuel sleds and one of food. The rest
 // never left the coast.
@@ -9,23 +27,6 @@ fn light_convoy(stage: Stage) -> Expedition {
   if stage >= route.leg_count { journey.sleds[0].place = :parked(route.station) }
   journey.log = List.filled(stage, Cost { fuel: 0, food: 0, days: 0 })
   journey
-}
-
-// A convoy that has come to this stage by this day, with just these sleds. The first leg is charged
-// with all the days, and with the fuel that's missing.
-pub fn staged(
-  ground: Route,
-  stage: Stage,
-  day: Day,
-  train: [Sled],
-  in_tank: Size = 0,
-) -> Expedition {
-  var all_sleds = copy train
-  all_sleds.grow_to(sleds.sled_count, Sled { cargo: :food, amount: 0, place: :parked(route.coast) })
-  var log = List.filled(stage, Cost { fuel: 0, food: 0, days: 0 })
-  log[0].days = day - 1
-  log[0].fuel = starting_fuel - in_tank - train.sum(sled => sled.holds(:fuel))
-  Expedition { route: ground, order: tractors.heaviest_first, sleds: all_sleds, log, in_tank }
 }
 
 test "all the fuel starts aboard" {
@@ -99,20 +100,10 @@ test "the last leg ends at the coast" {
   expect journey.is_home() and journey.camp() == route.coast and journey.plan() is none
 }
 
-// At Camp 2 on day 9, with this weather from today on.
-pub fn in_weather(pattern: Str, train: [Sled]) -> Expedition {
-  staged(Route.new(setup.routes_with(9, pattern)[0]), 2, 9, train)
-}
-
 test "a wait comes from the emptiest hitched sleds, and leaves the hitching and the depot alone" {
   (relayed, depot) = (Place.hitched(:ox, :second), Place.parked(2))
-  var journey = in_weather("S", [
-    fuel_sled(2),
-    fuel_sled(80, relayed),
-    food_sled(1),
-    food_sled(30),
-    fuel_sled(40, depot),
-  ])
+  train = [fuel_sled(2), fuel_sled(80, relayed), food_sled(1), food_sled(30), fuel_sled(40, depot)]
+  var journey = Crew { route: :with_weather("S"), stage: 2, day: 9, train }.journey()
   before = copy journey
   journey.wait()
   expect journey.sleds[..5]
@@ -124,7 +115,7 @@ test "a wait comes from the emptiest hitched sleds, and leaves the hitching and 
 test "overloads and an unhitched hut don't stop a wait" {
   var train = List.filled(8, fuel_sled(80))
   train.extend([food_sled(30), Sled.full(:hut, :parked(2))])
-  var journey = in_weather("...S", train)
+  var journey = Crew { route: :with_weather("...S"), stage: 2, day: 9, train }.journey()
   expect journey.wait() succeeds
 }
 
@@ -134,7 +125,8 @@ test "a refused wait changes nothing, and what's in the depot doesn't count" {
     ("S", fuel_sled(80, :parked(2)), food_sled(30), waiting.Refusal.short_of_fuel(3)),
     ("S", fuel_sled(80), food_sled(30, :parked(2)), waiting.Refusal.short_of_food(2)),
   )
-  var journey = in_weather(pattern, [fuel, food])
+  var journey =
+    Crew { route: :with_weather(pattern), stage: 2, day: 9, train: [fuel, food] }.journey()
   before = copy journey
   expect journey.wait_refusal() == reason
   expect journey.wait() fails

@@ -1,5 +1,5 @@
 import random
-import ./setup { food_sled, fuel_sled }
+import ./setup { Crew, fuel_sled, homeward_crew, route_1_ground }
 import ./pilot
 
 fn drive_all(edit journey: Expedition) {
@@ -49,13 +49,6 @@ test "the spare fuel is what's left after this leg as it's hitched, and the late
   }
 }
 
-// At the station on day 15, on route 1's ground, with this weather from today on.
-pub fn at_station_on_day_15(pattern: Str) -> Expedition {
-  ground = route.Route { ..route.Route.new(1), number: setup.routes_with(15, pattern)[0] }
-  train = [fuel_sled(80), fuel_sled(80), food_sled(30)]
-  expedition.staged(ground, route.leg_count, 15, train)
-}
-
 // An S for each leg home that's counted as stormy, and a dot for each calm one, in driving order.
 fn counted_skies(journey: Expedition, unseen: Sky) -> Text {
   next = journey.plan() else panic("it's home")
@@ -84,21 +77,21 @@ fn counted_skies(journey: Expedition, unseen: Sky) -> Text {
 }
 
 test "a leg counts as stormy unless the forecast shows all of its days calm" {
-  var journey = at_station_on_day_15(each("......S", "........"))
+  var journey =
+    Crew { ..homeward_crew, route: :with_weather(each("......S", "........")) }.journey()
   expect counted_skies(journey, :storm) == "...SSS" and counted_skies(journey, :calm) == "......"
   journey.hitch(0, :fox, :second)
   expect counted_skies(journey, :storm) == "..SSSS" and counted_skies(journey, :calm) == "......"
 }
 
 test "a storm in the forecast counts against the leg on its day, even for a gambler" {
-  var journey = at_station_on_day_15("....S.")
+  var journey = Crew { ..homeward_crew, route: :with_weather("....S.") }.journey()
   expect counted_skies(journey, :storm) == "..SSSS" and counted_skies(journey, :calm) == "..S..."
   journey.hitch(0, :fox, :second)
   expect counted_skies(journey, :storm) == ".SSSSS" and counted_skies(journey, :calm) == ".S...."
 }
 
 test "on the way south, the legs still to drive push the way home out of the forecast" {
-  ground = route.Route { ..route.Route.new(1), number: setup.routes_with(11, "........")[0] }
   (stage, trip, skies) = each(
     (5, tractors.Trip.first, "..SSSS"),
     (5, :second, ".SSSSS"),
@@ -106,12 +99,13 @@ test "on the way south, the legs still to drive push the way home out of the for
     (4, :second, "SSSSSS"),
     (3, :first, "SSSSSS"),
   )
-  journey = expedition.staged(ground, stage, 11, [fuel_sled(80, :hitched(:ox, trip))])
+  crew = Crew { route: :with_weather("........"), ground: route_1_ground, stage, day: 11 }
+  journey = crew.with_sleds([fuel_sled(80, :hitched(:ox, trip))]).journey()
   expect counted_skies(journey, :storm) == skies
 }
 
 test "with no storm in sight, a gambler's margin is what it was before there was weather" {
-  journey = at_station_on_day_15("......")
+  journey = Crew { ..homeward_crew, route: :with_weather("......") }.journey()
   expect estimate(journey).spare_fuel?.if_calm == 34
 }
 
@@ -200,7 +194,7 @@ fn take_just_enough(edit journey: Expedition, edit rng: random.Rng) -> Bool {
 }
 
 // Leaves the station and drives home. If there's a `stormy_route`, whose day 30 has a storm, each
-// leg that runs past the station's forecast is driven in that.
+// leg that runs past the station's forecast borrows that day's weather.
 fn expect_to_get_home(take journey: Expedition, stormy_route: route.RouteNumber?) {
   (number, last_seen) = (journey.route.number, journey.day() + 5)
   var is_past_forecast = false
@@ -208,8 +202,14 @@ fn expect_to_get_home(take journey: Expedition, stormy_route: route.RouteNumber?
   while not journey.is_home() {
     is_past_forecast = is_past_forecast or journey.day() + 1 > last_seen
     if is_past_forecast and stormy_route is some(other) {
-      ground = route.Route { ..journey.route, number: other }
-      journey = expedition.staged(ground, journey.stage(), 30, journey.sleds, journey.in_tank)
+      journey = Crew {
+        route: :number(other),
+        ground: journey.route.legs,
+        stage: journey.stage(),
+        day: 30,
+        train: journey.sleds,
+        in_tank: journey.in_tank,
+      }.journey()
     }
 
     if not pilot.play_leg(edit journey, lays_depots: false) {

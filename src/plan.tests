@@ -1,4 +1,4 @@
-import ./setup { heavy_train, storm_in }
+import ./setup { drifted_flat, heavy_train, storm_in }
 
 const ice = Leg { km: 70, snow: :hard, slope: :flat }
 
@@ -62,14 +62,8 @@ test "the leg's fuel and food have to be hitched" {
   expect plan.refusal() == :short_of_fuel(20)
 }
 
-// The heavy train, with 60 km of flat, drifted snow ahead.
 fn heavy_plan(forecast: Forecast) -> Plan {
-  Plan {
-    leg: Leg { km: 60, snow: :drifted, slope: :flat },
-    order: tractors.heaviest_first,
-    sleds: heavy_train(),
-    forecast,
-  }
+  Plan { leg: drifted_flat, order: tractors.heaviest_first, sleds: heavy_train(), forecast }
 }
 
 fn limits(plan: Plan) -> List<Int> { plan.order.map(tractor => plan.limit(tractor, :first)) }

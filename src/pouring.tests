@@ -2,23 +2,27 @@
 import random
 import ./audit
 import ./app { App, Pick }
-import ./expedition
-import ./setup { food_sled, fuel_sled, hut }
+import ./setup { Crew, behind, drifted_flat, every_leg, food_sled, fuel_sled, hut }
 import ./player { press_on, type_keys }
-import ./route { Route, Stage }
+import ./route { Leg, Stage }
 import ./sleds { Place, Sled, SledId }
 
 const no_room = "No other hitched sled has room for fuel."
 const no_fuel = "No other hitched sled has fuel."
 
-// At this stage of a route that's all 60 km of flat, drifted snow, with no storm in sight. The
-// sleds keep their ids, and there's food, and the hut if it's needed, after them.
-fn camped(stage: Stage, train: List<Sled>) -> App {
-  legs = [route.Leg { km: 60, snow: :drifted, slope: :flat }; route.leg_count]
-  ground = Route { number: setup.routes_with(9, "....")[0], legs }
-  var all_sleds = train + [food_sled(30, :hitched(:elk, :first)), food_sled(30)]
-  if stage < route.leg_count { all_sleds.push(hut) }
-  app.showing(expedition.staged(ground, stage, 9, all_sleds))
+// With no storm in sight, and with food, and the hut if it's needed, after these sleds.
+fn provisioned(stage: Stage, train: List<Sled>) -> App {
+  var crew = Crew {
+    route: :with_weather("...."),
+    ground: every_leg(drifted_flat),
+    stage,
+    day: 9,
+    train,
+  }
+
+  crew.train.extend([food_sled(30, behind(:elk)), food_sled(30)])
+  if stage < route.leg_count { crew.train.push(hut) }
+  crew.app()
 }
 
 fn drums(state: App, count: Size) -> List<Int> {
@@ -61,7 +65,7 @@ test "a depot is poured down to size, and topped up again where it stands" {
 
 test "the fullest sled with room is filled first, and the depot takes nothing" {
   hitched = [25, 76, 40, 0, 80].map(amount => fuel_sled(amount))
-  var state = camped(2, hitched + [fuel_sled(10, :parked(2))])
+  var state = provisioned(2, hitched + [fuel_sled(10, :parked(2))])
   _ = press_on(edit state, :sled(0), "U")
   expect drums(state, 6) == [15, 80, 46, 0, 80, 10]
   _ = type_keys(edit state, "UU")
@@ -72,13 +76,14 @@ test "the fullest sled with room is filled first, and the depot takes nothing" {
 test "the emptiest sled with fuel is drained first, on either trip" {
   (picked, left) = each((50, [60, 0, 0, 13]), (75, [80, 0, 0, 18]))
   relayed = Place.hitched(:fox, :second)
-  var state = camped(2, [fuel_sled(picked), fuel_sled(0), fuel_sled(3), fuel_sled(20, relayed)])
+  var state =
+    provisioned(2, [fuel_sled(picked), fuel_sled(0), fuel_sled(3), fuel_sled(20, relayed)])
   expect press_on(edit state, :sled(0), "L").contains("┊ [{left[3]}]")
   expect drums(state, 4) == left and state.notice is none
 }
 
 test "a sled in the depot only gives or takes fuel if it's the one that's picked" {
-  var state = camped(11, [fuel_sled(50), fuel_sled(40, :parked(1))])
+  var state = provisioned(11, [fuel_sled(50), fuel_sled(40, :parked(1))])
   expect_refused(edit state, 0, "u", no_room)
   expect_refused(edit state, 0, "l", no_fuel)
   expect press_on(edit state, :sled(1), "U").contains("d Depot      [30]")
@@ -86,7 +91,7 @@ test "a sled in the depot only gives or takes fuel if it's the one that's picked
 }
 
 test "of equal sleds, it's the one that a leg draws from first, wherever they're hitched" {
-  start = camped(8, [fuel_sled(40), fuel_sled(40, :hitched(:ox, :first)), fuel_sled(60)])
+  start = provisioned(8, [fuel_sled(40), fuel_sled(40, :hitched(:ox, :first)), fuel_sled(60)])
   var (poured_off, poured_on, driven) = (copy start, copy start, copy start)
   _ = press_on(edit poured_off, :sled(2), "u")
   _ = press_on(edit poured_on, :sled(2), "l")
@@ -96,7 +101,7 @@ test "of equal sleds, it's the one that a leg draws from first, wherever they're
 }
 
 test "pouring can overload a tractor, and mend that again" {
-  var state = camped(2, [
+  var state = provisioned(2, [
     fuel_sled(80, :hitched(:ox, :first)),
     fuel_sled(40, :hitched(:elk, :first)),
     fuel_sled(80),
@@ -114,7 +119,7 @@ test "pouring can overload a tractor, and mend that again" {
 }
 
 test "at the station the keys use the tank, and no other sled" {
-  var state = camped(route.leg_count, [fuel_sled(80), fuel_sled(20)])
+  var state = provisioned(route.leg_count, [fuel_sled(80), fuel_sled(20)])
   expect press_on(edit state, :sled(0), "U").contains(" 10 delivered")
   expect drums(state, 2) == [70, 20]
   _ = press_on(edit state, :sled(1), "L")
@@ -123,7 +128,7 @@ test "at the station the keys use the tank, and no other sled" {
 }
 
 test "only a fuel sled can be poured, in any camp" {
-  var state = camped(each(1..route.last_stage), [fuel_sled(40), food_sled(10), hut])
+  var state = provisioned(each(1..route.last_stage), [fuel_sled(40), food_sled(10), hut])
   key = each("u", "U", "l", "L")
   expect type_keys(edit state, key).text().contains("Pick a sled first")
   for id in 1..=2 {
@@ -133,7 +138,7 @@ test "only a fuel sled can be poured, in any camp" {
 
 test "nothing is poured while a leg's cost or a wait's is being shown" {
   train = [fuel_sled(60), fuel_sled(60, :hitched(:elk, :first)), food_sled(30), hut]
-  var state = app.showing(expedition.in_weather("S", train))
+  var state = Crew { route: :with_weather("S"), stage: 2, day: 9, train }.app()
   _ = press_on(edit state, :sled(0), each("\r", "w"))
   before = copy state
   _ = type_keys(edit state, each("u", "U", "l", "L"))
@@ -170,7 +175,7 @@ test "the keys pour as the rule says, with ties and with sleds in this depot and
     train.push(fuel_sled(amounts[rng.below(amounts.size)], places[rng.below(places.size)]))
   }
 
-  var state = camped(stage, train)
+  var state = provisioned(stage, train)
   for _ in 0..12 {
     (id, key) = (rng.below(train.size), ["u", "U", "l", "L"][rng.below(4)])
     before = copy state.journey
@@ -183,24 +188,29 @@ test "the keys pour as the rule says, with ties and with sleds in this depot and
 }
 
 // At Camp 1 on the way home, with 80 km of hard ice to go downhill, and no storm to wait out.
-fn one_leg_from_home(train: List<Sled>) -> App {
-  legs = [route.Leg { km: 80, snow: :hard, slope: :steep }; route.leg_count]
-  ground = Route { number: setup.routes_with(27, "....")[0], legs }
-  app.showing(expedition.staged(ground, 11, 27, train + [food_sled(12, :hitched(:elk, :first))]))
+const last_leg_downhill = Crew {
+  route: :with_weather("...."),
+  ground: every_leg(Leg { km: 80, snow: :hard, slope: :steep }),
+  stage: 11,
+  day: 27,
+  train: [food_sled(12, behind(:elk))],
 }
 
 test "a crew that can only go on by pouring its dregs together isn't stranded" {
-  var state = one_leg_from_home(List.filled(9, fuel_sled(2)))
+  var state = last_leg_downhill.with_sleds(List.filled(9, fuel_sled(2))).app()
   expect state.prospect is :free
   _ = press_on(edit state, :sled(0), "LL")
   expect player.drive_leg(edit state).contains("The crew is home.")
 }
 
 test "nor is one that has to share its fuel with an empty sled in the depot" {
-  expect one_leg_from_home([fuel_sled(16)]).is_stranded()
-  expect one_leg_from_home([fuel_sled(16), fuel_sled(0, :parked(2))]).is_stranded()
+  expect last_leg_downhill.with_sleds([fuel_sled(16)]).app().is_stranded()
+  expect last_leg_downhill.with_sleds([fuel_sled(16), fuel_sled(0, :parked(2))]).app().is_stranded()
 
-  var state = one_leg_from_home([fuel_sled(16, :hitched(:elk, :first)), fuel_sled(0, :parked(1))])
+  var state = last_leg_downhill.with_sleds([
+    fuel_sled(16, :hitched(:elk, :first)),
+    fuel_sled(0, :parked(1)),
+  ]).app()
   expect state.prospect is :free
   _ = press_on(edit state, :sled(1), "llll3")
   expect player.drive(edit state).contains("The crew is home.")

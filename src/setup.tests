@@ -1,8 +1,59 @@
 // Sleds, weather and crews for the tests to start from.
-import ./route { RouteNumber }
+import ./app { App }
+import ./expedition { Expedition }
+import ./route { Leg, Route, RouteNumber, Stage }
 import ./sleds { Amount, Place, Sled }
-import ./tractors { Tractor }
+import ./tractors { Order, Tractor }
 import ./weather { Day, Forecast }
+
+// A crew that has come to this stage by this day, with just these sleds.
+//
+// A route's number decides its weather. So a test that needs both some weather and some ground
+// gives `ground`, which replaces the route's legs. The route then only lends its number and its
+// weather.
+pub data Crew {
+  route: RouteChoice = :number(1),
+  ground: Ground? = none,
+  stage: Stage,
+  day: Day,
+  order: Order = tractors.heaviest_first,
+  train: List<Sled> = [],
+  in_tank: Size = 0,
+}
+
+// `with_weather` is the first of the `routes_with` that pattern from the crew's day on.
+pub type RouteChoice = number(RouteNumber) | with_weather(Text)
+
+pub type Ground = [Leg; route.leg_count]
+
+pub const route_1_ground: Ground = Route.new(1).legs
+
+pub fn every_leg(leg: Leg) -> Ground { [leg; route.leg_count] }
+
+// These go before the crew's other sleds, so their ids begin at 0.
+pub fn Crew.with_sleds(self, take first: List<Sled>) -> Crew {
+  Crew { ..self, train: first + @train }
+}
+
+pub fn Crew.journey(self) -> Expedition {
+  number = match @route {
+    :number(given) => given
+    :with_weather(pattern) => routes_with(@day, pattern)[0]
+  }
+
+  legs = @ground else Route.new(number).legs
+  expedition.staged(Route { number, legs }, @stage, @day, @order, @train, @in_tank)
+}
+
+pub fn Crew.app(self) -> App { app.showing(@journey()) }
+
+// Ready to leave the station, with more than enough for the way home.
+pub const homeward_crew = Crew {
+  ground: route_1_ground,
+  stage: route.leg_count,
+  day: 15,
+  train: [fuel_sled(80), fuel_sled(80), food_sled(30)],
+}
 
 pub fn behind(tractor: Tractor) -> Place { :hitched(tractor, :first) }
 
@@ -16,7 +67,9 @@ pub fn food_sled(amount: Amount, place: Place = :hitched(:fox, :first)) -> Sled 
   Sled { cargo: :food, amount, place }
 }
 
-// The Ox pulls 190, the Elk 350 and the Fox 220.
+pub const drifted_flat = Leg { km: 60, snow: :drifted, slope: :flat }
+
+// The Ox pulls 190, the Elk 350 and the Fox 220. Sled 1 is a full one behind the Fox.
 pub fn heavy_train() -> List<Sled> {
   var train: List<Sled> = [hut]
   for tractor in [Tractor.fox, :fox, :elk, :elk, :elk, :ox] {

@@ -1,4 +1,4 @@
-import ./setup { food_sled, fuel_sled, storm_in }
+import ./setup { Crew, food_sled, fuel_sled, storm_in }
 import ./route { Leg }
 import ./weather { Forecast }
 import ./sleds { Place, Sled }
@@ -110,8 +110,7 @@ fn can_wait_by_moves(take journey: Expedition) -> Bool {
 }
 
 test "a crew that can't drive is stranded just if no moves let it wait" {
-  stage = each(3, 6, 9)
-  ground = route.Route.new(setup.routes_with(15, each("S", "...S", "....S"))[0])
+  (stage, pattern) = (each(3, 6, 9), each("S", "...S", "....S"))
   depot = Place.parked(each(route.camp_at(stage), 2))
   for (hitched, left, in_tank) in [
     (3, 0, 0),
@@ -128,7 +127,7 @@ test "a crew that can't drive is stranded just if no moves let it wait" {
         food_sled(crates),
         food_sled(crates_left, depot),
       ]
-      journey = expedition.staged(ground, stage, 15, train, in_tank)
+      journey = Crew { route: :with_weather(pattern), stage, day: 15, train, in_tank }.journey()
       expect prospect(journey) == if can_wait_by_moves(journey) { :must_wait } else { :stranded }
     }
   }

@@ -1,7 +1,10 @@
 import random
 import ./app
 import ./audit
-import ./setup { food_sled, fuel_sled, heavy_train, hut }
+import ./setup {
+  Crew, drifted_flat, every_leg, food_sled, fuel_sled, heavy_train, homeward_crew, hut,
+  route_1_ground,
+}
 import ./weather
 import ./pilot
 import ./player {
@@ -151,7 +154,7 @@ test "u and l move fuel at the station" {
 
 test "fuel that's taken back onto a sled that's left at the station is delivered until it's hitched" {
   train = [fuel_sled(79), fuel_sled(0), food_sled(30)]
-  var state = app.showing(expedition.staged(route.Route.new(1), 6, 15, train, in_tank: 187))
+  var state = Crew { stage: route.leg_count, day: 15, train, in_tank: 187 }.app()
   _ = press_on(edit state, :sled(1), "d")
   screen = type_keys(edit state, "L").text()
   expect screen.contains("d Station    [10]")
@@ -206,7 +209,7 @@ test "the player is warned before delivering the fuel for the way home" {
 }
 
 test "from the station on, a gambler's margin is shown beside the cautious one" {
-  var state = app.showing(outlook.at_station_on_day_15("......"))
+  var state = Crew { ..homeward_crew, route: :with_weather("......") }.app()
   screen = type_keys(edit state, "").text()
   expect screen.contains("about 19 fuel to spare (34 spare if calm), and 6 food to spare.")
   expect press_on(edit state, :sled(0), "UUU").contains("about 10 fuel short (5 spare if calm)")
@@ -217,11 +220,9 @@ test "from the station on, a gambler's margin is shown beside the cautious one" 
 
 test "the screen is the same whatever the weather is beyond the forecast" {
   (forecast, keys) = (each("......", "..SS..", "S....S"), each("", "\r", "{right}t", "{right}t\r"))
-  start = outlook.at_station_on_day_15(forecast)
   var screens = Set<List<List<tui.Run>>>(), futures = Set<weather.Forecast>()
   for number in setup.routes_with(15, forecast).filter(number => number >= 100) {
-    ground = route.Route { ..start.route, number }
-    var state = app.showing(expedition.staged(ground, route.leg_count, 15, start.sleds))
+    var state = Crew { ..homeward_crew, route: :number(number) }.app()
     var rows = type_keys(edit state, keys).runs()
     for edit run in rows[0] { run.text = run.text.replace("Route {number}", "Route") }
     screens.add(rows)
@@ -450,15 +451,18 @@ test "a crew that can't feed the station is told so" {
   expect screen.contains("Stranded at Camp 5.") and screen.contains("end with 24 crates left")
 }
 
-// At Camp 5 on route 1's ground, with no storm in sight.
-fn nearing_the_station(train: List<sleds.Sled>) -> App {
-  ground = route.Route { ..route.Route.new(1), number: setup.routes_with(11, "......")[0] }
-  app.showing(expedition.staged(ground, 5, 11, train + [hut, food_sled(10), food_sled(30)]))
+// At Camp 5, with no storm in sight.
+const nearly_at_station = Crew {
+  route: :with_weather("......"),
+  ground: route_1_ground,
+  stage: 5,
+  day: 11,
+  train: [hut, food_sled(10), food_sled(30)],
 }
 
 test "a crew that can only leave the station by sharing its fuel between sleds isn't stranded" {
   (empty, fuel, no_food, food) = (0, 1, 3, 4)
-  var state = nearing_the_station([fuel_sled(0), fuel_sled(63)])
+  var state = nearly_at_station.with_sleds([fuel_sled(0), fuel_sled(63)]).app()
   _ = drive_leg(edit state, taking: [empty])
   expect [empty, fuel, no_food, food].map(id => Int(state.journey.sleds[id].amount))
     == [0, 16, 0, 12]
@@ -487,16 +491,10 @@ test "the screen is true all through a journey with depots and second trips" {
   expect state.journey.log.any(cost => cost.days == 4)
 }
 
-// Southbound over 60 km of flat, drifted snow on day 9, with loads of 190, 350 and 220. Sled 1 is
-// a full one behind the Fox.
-fn heavy_on_day_9(pattern: Str) -> App {
-  legs = [route.Leg { km: 60, snow: :drifted, slope: :flat }; route.leg_count]
-  ground = route.Route { number: setup.routes_with(9, pattern)[0], legs }
-  app.showing(expedition.staged(ground, 2, 9, heavy_train()))
-}
+const heavy_crew = Crew { ground: every_leg(drifted_flat), stage: 2, day: 9, train: heavy_train() }
 
 test "a second trip runs a calm leg into a storm, and the cost line and the dialog say so" {
-  var state = heavy_on_day_9("...S")
+  var state = Crew { ..heavy_crew, route: :with_weather("...S") }.app()
   expect type_keys(edit state, "").text().contains("To Camp 3: 45 fuel, 4 food, 2 days")
   screen = press_on(edit state, :sled(1), "t")
   expect screen.contains("To Camp 3 (stormy): 62 fuel, 8 food, 4 days")
@@ -508,14 +506,14 @@ test "a second trip runs a calm leg into a storm, and the cost line and the dial
 }
 
 test "the same second trip is calm if the storm begins a day later" {
-  var state = heavy_on_day_9("....S")
+  var state = Crew { ..heavy_crew, route: :with_weather("....S") }.app()
   expect press_on(edit state, :sled(1), "t").contains("To Camp 3: 51 fuel, 8 food, 4 days")
 }
 
 test "a storm leaves nothing behind" {
-  var state = heavy_on_day_9("S...")
+  var state = Crew { ..heavy_crew, route: :with_weather("S...") }.app()
   expect type_keys(edit state, "").text().contains("(stormy): 56 fuel, 4 food, 2 days")
-  state = app.showing(expedition.staged(state.journey.route, 2, 10, heavy_train()))
+  state = Crew { ..heavy_crew, route: :number(state.journey.route.number), day: 10 }.app()
   expect type_keys(edit state, "").text().contains("To Camp 3: 45 fuel, 4 food, 2 days")
 }
 
@@ -560,7 +558,7 @@ test "the gauge of the heaviest train fits on the screen" {
 }
 
 test "the same crew with no sled to share its fuel with is stranded at the station" {
-  var state = nearing_the_station([fuel_sled(61)])
+  var state = nearly_at_station.with_sleds([fuel_sled(61)]).app()
   screen = drive_leg(edit state)
   expect screen.contains("Stranded at Station.") and screen.contains("With 16 drums of fuel and 12")
 }

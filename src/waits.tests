@@ -6,11 +6,10 @@ import ./audit
 import ./expedition { Expedition }
 import ./outlook
 import ./player { press_on, type_keys }
-import ./route { Route }
-import ./weather
-import ./setup { behind, food_sled, fuel_sled, heavy_train, hut }
+import ./route { Leg }
+import ./setup { Crew, behind, every_leg, food_sled, fuel_sled, heavy_train, hut, route_1_ground }
 import ./sleds { Sled }
-import ./tractors { Order, Tractor }
+import ./tractors { Tractor }
 
 test "on day 1 there's no storm to wait out, and the first leg costs what it always did" {
   var state = App.new(42)
@@ -24,7 +23,7 @@ test "on day 1 there's no storm to wait out, and the first leg costs what it alw
 test "w is for a storm that begins in three days, but not in four" {
   (pattern, answer) =
     each(("...S", "Wait a day in camp?"), ("....S", "There's no storm to wait out"))
-  var state = app.showing(expedition.in_weather(pattern, heavy_train()))
+  var state = Crew { route: :with_weather(pattern), stage: 2, day: 9, train: heavy_train() }.app()
   expect type_keys(edit state, "w").text().contains(answer)
 }
 
@@ -37,7 +36,7 @@ test "w shows the cost, and only y pays it" {
     fuel_sled(40, :parked(2)),
     hut,
   ]
-  var state = app.showing(expedition.in_weather("SS....S", train))
+  var state = Crew { route: :with_weather("SS....S"), stage: 2, day: 9, train }.app()
   before = copy state
   expect type_keys(edit state, "").text().contains("Day 9: STORM, then STORM calm calm calm calm")
   _ = type_keys(edit state, "www\r123dt{each("\x1b", "n")}")
@@ -50,53 +49,57 @@ test "w shows the cost, and only y pays it" {
 }
 
 test "a window that shrinks over a wait's cost can't accept it" {
-  var state = app.showing(expedition.in_weather("S", heavy_train()))
+  var state = Crew { route: :with_weather("S"), stage: 2, day: 9, train: heavy_train() }.app()
   _ = type_keys(edit state, "w")
   _ = type_keys(edit state, "y", each((79, 24), (80, 23)))
   expect state.journey.days_waited == 0
 }
 
 test "a wait says how much food the hitched sleds lack" {
-  var state = app.showing(expedition.in_weather("S", heavy_train()))
+  var state = Crew { route: :with_weather("S"), stage: 2, day: 9, train: heavy_train() }.app()
   for id in 7..10 { _ = press_on(edit state, :sled(id), "d") }
   expect type_keys(edit state, "w").text().contains("2 crates of food short of a day's wait.")
 }
 
-fn at_station_in_a_storm(drums: sleds.Amount, crates: sleds.Amount) -> App {
-  ground = Route.new(setup.routes_with(15, "S....")[0])
-  train = [fuel_sled(drums), food_sled(crates)]
-  app.showing(expedition.staged(ground, route.leg_count, 15, train, in_tank: 100))
+const stormbound_at_station = Crew {
+  route: :with_weather("S...."),
+  stage: route.leg_count,
+  day: 15,
+  in_tank: 100,
 }
 
 test "fuel in the station's tank has to be loaded before a wait can burn it" {
-  var state = at_station_in_a_storm(2, 20)
+  var state = stormbound_at_station.with_sleds([fuel_sled(2), food_sled(20)]).app()
   expect type_keys(edit state, "w").text().contains("1 drum of fuel short of a day's wait.")
   _ = press_on(edit state, :sled(0), "l")
   expect player.wait(edit state).contains("[Fuel] 0 aboard, 0 in depots, 99 delivered")
 }
 
 test "a crew with fuel in the tank isn't stranded by a wait, until its food runs out" {
-  var state = at_station_in_a_storm(3, 6)
+  var state = stormbound_at_station.with_sleds([fuel_sled(3), food_sled(6)]).app()
   _ = player.wait(edit state)
   expect state.prospect is :free
 
-  state = at_station_in_a_storm(3, 3)
+  state = stormbound_at_station.with_sleds([fuel_sled(3), food_sled(3)]).app()
   expect state.prospect is :must_wait
   screen = player.wait(edit state)
   expect screen.contains("Stranded at Station.") and screen.contains("With 100 drums of fuel")
 }
 
 // At Camp 1 on the way home, with 60 km of flat, soft snow to go, on the last day of a storm.
-fn one_leg_from_home(drums: sleds.Amount) -> App {
-  legs = [route.Leg { km: 60, snow: :soft, slope: :flat }; route.leg_count]
-  ground = Route { number: setup.routes_with(27, "S.")[0], legs }
-  app.showing(expedition.staged(ground, 11, 27, [fuel_sled(drums), food_sled(8)]))
+const last_leg_in_a_storm = Crew {
+  route: :with_weather("S."),
+  ground: every_leg(Leg { km: 60, snow: :soft, slope: :flat }),
+  stage: 11,
+  day: 27,
+  train: [food_sled(8)],
 }
 
 test "a crew that can only wait is told so, and gets home on what the wait leaves" {
-  expect one_leg_from_home(22).prospect is :free and one_leg_from_home(21).prospect is :must_wait
+  expect last_leg_in_a_storm.with_sleds([fuel_sled(22)]).app().prospect is :free
+  expect last_leg_in_a_storm.with_sleds([fuel_sled(21)]).app().prospect is :must_wait
 
-  var state = one_leg_from_home(20)
+  var state = last_leg_in_a_storm.with_sleds([fuel_sled(20)]).app()
   expect type_keys(edit state, "").text().contains("The crew can only wait")
   var screen = player.wait(edit state)
   expect screen.contains("[Fuel] 17 aboard") and not screen.contains("can only wait")
@@ -108,7 +111,7 @@ test "a crew that can only wait is told so, and gets home on what the wait leave
 }
 
 test "with a drum less, it isn't stranded before its wait, and is after it" {
-  var state = one_leg_from_home(19)
+  var state = last_leg_in_a_storm.with_sleds([fuel_sled(19)]).app()
   expect state.prospect is :must_wait
   expect player.wait(edit state).contains("Stranded at Camp 1.")
 }
@@ -130,18 +133,6 @@ test "the ending totals the waiting, so that the page adds up" {
   expect screen.contains("{journey.log.sum(cost => cost.fuel) + 9} burned")
 }
 
-fn in_camp(
-  number: route.RouteNumber,
-  stage: route.Stage,
-  day: weather.Day,
-  order: Order,
-  train: [Sled],
-) -> App {
-  var journey = expedition.staged(Route.new(number), stage, day, train)
-  for position, tractor in order { journey.move_tractor(tractor, position) }
-  app.showing(journey)
-}
-
 fn way_home_line(edit state: App) -> Text { type_keys(edit state, "").text().lines()[22].trim() }
 
 // Opens the wait's dialog, checks what it says of the way home, and closes it again.
@@ -156,19 +147,20 @@ fn expect_after_wait(edit state: App, wanted: [Text], is_short: Bool) {
 }
 
 test "the dialog warns of a wait that would lose a safe game" {
-  var state = in_camp(
-    12,
-    8,
-    19,
-    [:elk, :ox, :fox],
-    [
+  var state = Crew {
+    route: :number(12),
+    stage: 8,
+    day: 19,
+    order: [:elk, :ox, :fox],
+    train: [
       food_sled(10, behind(:ox)),
       fuel_sled(50, behind(:fox)),
       food_sled(20, behind(:fox)),
       fuel_sled(9, :parked(1)),
       fuel_sled(40, :parked(2)),
     ],
-  )
+  }.app()
+
   today = way_home_line(edit state)
   expect today.contains("about 2 fuel to spare") and today.contains("and 14 food to spare")
   expect_after_wait(
@@ -185,19 +177,20 @@ test "the dialog warns of a wait that would lose a safe game" {
 }
 
 test "y still waits, however short it leaves the crew" {
-  var state = in_camp(
-    5,
-    7,
-    21,
-    [:fox, :elk, :ox],
-    [
+  var state = Crew {
+    route: :number(5),
+    stage: 7,
+    day: 21,
+    order: [:fox, :elk, :ox],
+    train: [
       food_sled(16, behind(:fox)),
       fuel_sled(19, behind(:ox)),
       fuel_sled(27, :parked(2)),
       food_sled(10, :parked(3)),
       fuel_sled(75, :parked(4)),
     ],
-  )
+  }.app()
+
   today = way_home_line(edit state)
   expect today.contains("about 1 fuel to spare") and today.contains("and 6 food to spare")
   expect_after_wait(
@@ -212,19 +205,20 @@ test "y still waits, however short it leaves the crew" {
 }
 
 test "the dialog shows when a wait helps" {
-  var state = in_camp(
-    55,
-    10,
-    29,
-    [:elk, :fox, :ox],
-    [
+  var state = Crew {
+    route: :number(55),
+    stage: 10,
+    day: 29,
+    order: [:elk, :fox, :ox],
+    train: [
       food_sled(2, behind(:elk)),
       fuel_sled(16, behind(:fox)),
       fuel_sled(19, behind(:fox)),
       fuel_sled(32, behind(:fox)),
       food_sled(8, behind(:fox)),
     ],
-  )
+  }.app()
+
   today = way_home_line(edit state)
   expect today.contains("about 12 fuel to spare") and today.contains("and 2 food to spare")
   expect_after_wait(
@@ -238,12 +232,12 @@ test "the dialog shows when a wait helps" {
 }
 
 test "the day that tomorrow's forecast adds counts as a storm, though it turns out calm" {
-  var state = in_camp(
-    28,
-    7,
-    19,
-    [:elk, :ox, :fox],
-    [
+  var state = Crew {
+    route: :number(28),
+    stage: 7,
+    day: 19,
+    order: [:elk, :ox, :fox],
+    train: [
       fuel_sled(26, behind(:ox)),
       fuel_sled(40, behind(:fox)),
       food_sled(20, behind(:fox)),
@@ -251,7 +245,8 @@ test "the day that tomorrow's forecast adds counts as a storm, though it turns o
       food_sled(10, :parked(3)),
       fuel_sled(41, :parked(4)),
     ],
-  )
+  }.app()
+
   expect way_home_line(edit state).contains("about 8 fuel to spare")
   expect_after_wait(
     edit state,
@@ -267,12 +262,12 @@ test "the day that tomorrow's forecast adds counts as a storm, though it turns o
 }
 
 test "that day counts as calm for a gambler, though it turns out stormy" {
-  var state = in_camp(
-    12,
-    6,
-    15,
-    [:elk, :ox, :fox],
-    [
+  var state = Crew {
+    route: :number(12),
+    stage: 6,
+    day: 15,
+    order: [:elk, :ox, :fox],
+    train: [
       food_sled(28, behind(:ox)),
       fuel_sled(79, behind(:fox)),
       fuel_sled(9, :parked(1)),
@@ -280,7 +275,8 @@ test "that day counts as calm for a gambler, though it turns out stormy" {
       food_sled(10, :parked(4)),
       fuel_sled(17, :parked(5)),
     ],
-  )
+  }.app()
+
   expect_after_wait(
     edit state,
     [
@@ -295,12 +291,12 @@ test "that day counts as calm for a gambler, though it turns out stormy" {
 }
 
 test "on the way south, the dialog gives the fuel from the station and the food margin" {
-  var state = in_camp(
-    55,
-    4,
-    17,
-    [:ox, :elk, :fox],
-    [
+  var state = Crew {
+    route: :number(55),
+    stage: 4,
+    day: 17,
+    order: [:ox, :elk, :fox],
+    train: [
       hut,
       fuel_sled(80, behind(:ox)),
       fuel_sled(80, behind(:ox)),
@@ -313,7 +309,8 @@ test "on the way south, the dialog gives the fuel from the station and the food 
       fuel_sled(32, :parked(3)),
       food_sled(6, :parked(3)),
     ],
-  )
+  }.app()
+
   expect_after_wait(
     edit state,
     ["Way home: about 102 fuel from the station. 0 food to spare."],
@@ -333,7 +330,7 @@ test "the dialog is the same whatever the day that tomorrow's forecast adds will
   var screens = Set<List<List<tui.Run>>>()
   for added in [".", "S"] {
     number = setup.routes_with(25, pattern + added).last() else panic("no route has that weather")
-    var state = app.showing(expedition.staged(Route { ..Route.new(1), number }, stage, 25, train))
+    var state = Crew { route: :number(number), ground: route_1_ground, stage, day: 25, train }.app()
     var rows = type_keys(edit state, "w").runs()
     for edit run in rows[0] { run.text = run.text.replace("Route {number}", "Route") }
     expect state.dialog == :wait
@@ -359,13 +356,13 @@ fn random_camp(edit rng: random.Rng) -> Expedition {
     train.push(Sled { ..sled, amount, place })
   }
 
-  ground = Route.new(rng.between(1, route.route_count))
-  var journey = expedition.staged(ground, stage, rng.between(3, 40), train)
-  for position, tractor in tractors.all_orders[rng.below(6)] {
-    journey.move_tractor(tractor, position)
-  }
-
-  journey
+  Crew {
+    route: :number(rng.between(1, route.route_count)),
+    stage,
+    day: rng.between(3, 40),
+    order: tractors.all_orders[rng.below(6)],
+    train,
+  }.journey()
 }
 
 test "a wait never leaves less fuel than its dialog showed, and leaves just the food that it showed" {
