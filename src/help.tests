@@ -1,6 +1,5 @@
-// What the help and README.md say of slopes, compared with the limits themselves.
-import ./app { App }
-import ./player
+// What the help and README.md say, compared with the game itself.
+import ./player { right, screen_after }
 import ./route { Heading, Leg, Route }
 import ./tractors { Order, Tractor, Trip }
 import ./weather { Sky }
@@ -8,9 +7,21 @@ import ./weather { Sky }
 const readme: [u8] = embed "../README.md"
 
 // The help as it shows at 80 by 24, as one run of words.
-fn help_text() -> Text {
-  var state = App.new(1)
-  player.type_keys(edit state, "?").text().replace("│", " ").words().list().join(" ")
+fn help_text() -> Text { screen_after("?").replace("│", " ").words().list().join(" ") }
+
+test "the help fits on the screen, and takes no moves" {
+  page = screen_after("?")
+  expect page.contains("Press Enter to play.") and not page.contains("…")
+  expect page.contains("24 crates of food") and page.contains("doubles the 4 food")
+  expect page.contains("A storm on any of a leg's days adds 60")
+  expect page.contains("w        wait a day for 3 fuel and 2 food, if a storm is within 3 days")
+  expect page.contains("pour 1 or 10 drums off (u U) or onto (l L) the sled, to or from")
+  expect page.contains("the other hitched fuel sleds, or at the station, its tank")
+  expect page.contains("a sled weighs 10, a drum or a crate 1, and the hut 90")
+  expect ["Ox       pulls 600", "Elk      pulls 450", "Fox      pulls 300"].all(
+    row => page.contains(row)
+  )
+  expect screen_after("?3{right}d{each("\r", "\x1b", "?")}") == screen_after("")
 }
 
 test "the help says that it's the climb south that lowers limits" {

@@ -15,6 +15,9 @@ pub const down = "\x1b[B"
 pub const right = "\x1b[C"
 pub const left = "\x1b[D"
 
+// Route 1 starts with the Ox overloaded, and these keys mend that.
+pub const lighten_the_ox = "{left}t{left}t"
+
 // The keys for a whole game on route 999, which gets home and delivers nothing.
 pub fn home_on_route_999() -> Text {
   south = ["", "{left}d", "{left}d{up}t{up}t{left}t", "{up}{right}d", "", ""]
@@ -34,6 +37,12 @@ pub fn type_keys(edit state: App, keys: Str, size: (Int, Int) = (80, 24)) -> Fra
   var session = ui.Session.new(size)
   session.send_keys(keys, uses_alt: false)
   render(edit session, edit state)
+}
+
+// The screen after these keys, in a new game on route 1.
+pub fn screen_after(keys: Str) -> Text {
+  var state = App.new(1)
+  type_keys(edit state, keys).text()
 }
 
 // Moves the cursor as the arrow keys do.

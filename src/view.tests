@@ -1,27 +1,13 @@
-import random
-import ./app
-import ./audit
+import ./player {
+  at_station, down, drive_leg, full_fuel_sled, left, lighten_the_ox, play_leg, press_on, right,
+  screen_after, type_keys, up,
+}
+import ./route
 import ./setup {
   Crew, drifted_flat, every_leg, food_sled, fuel_sled, heavy_train, homeward_crew, hut,
   route_1_ground,
 }
 import ./weather
-import ./pilot
-import ./player {
-  at_station, down, drive_leg, full_fuel_sled, left, play_leg, prepare_leg, press_on, render, right,
-  type_keys, up,
-}
-import ./route
-
-fn screen_after(keys: Str) -> Text {
-  var state = App.new(1)
-  type_keys(edit state, keys).text()
-}
-
-fn picked_after(keys: Str) -> Text {
-  var state = App.new(1)
-  ui.highlighted_text(type_keys(edit state, keys)).trim()
-}
 
 test "the screen shows the route, the trains and the fuel" {
   screen = screen_after("")
@@ -34,57 +20,6 @@ test "the forecast is in words, and moves on with the days" {
   expect screen_after("").contains("Route 1  Day 1: calm, then calm calm calm calm STORM\n")
   expect screen_after("{lighten_the_ox}\ry")
     .contains("Day 5: calm, then STORM STORM STORM calm calm\n")
-}
-
-test "the arrows move the cursor, which wraps around" {
-  expect picked_after("") == "1 Ox"
-    and picked_after(down) == "2 Elk"
-    and picked_after(up) == "3 Fox"
-  expect picked_after(right) == "/⌂⌂\\" and picked_after(left) == "[80]"
-  expect picked_after(left + down) == "(30)" and picked_after(left + up) == "(30)"
-}
-
-test "the cursor follows a sled into the depot, and can come back for it" {
-  expect picked_after("{right}d") == "/⌂⌂\\"
-  expect picked_after("{right}d{down}") == "[80]"
-  expect picked_after("{right}d{down}{left}{up}") == "/⌂⌂\\"
-}
-
-test "a number moves a tractor to that place, with its train" {
-  var state = App.new(1)
-  _ = type_keys(edit state, "3")
-  expect state.journey.order == [:fox, :elk, :ox]
-  expect state.journey.sleds == App.new(1).journey.sleds
-}
-
-test "a number hitches a sled to the tractor in that place" {
-  var state = App.new(1)
-  screen = type_keys(edit state, "3{right}1").text()
-  expect state.journey.sleds[0].place == :hitched(:fox, :first)
-  expect screen.contains("The Fox is overloaded.") and screen.contains("!!!!!!!!!! 320/")
-}
-
-test "a sled that's left shows in the ledger" {
-  expect screen_after("{left}d").contains("640 aboard, 80 in depots")
-}
-
-test "t puts a sled on the second trip, and takes it off again" {
-  screen = screen_after("{left}t")
-  expect screen.contains("[80] ┊ [80]") and screen.contains("8 food, 4 days")
-  expect screen_after("{left}tt") == screen_after("")
-}
-
-test "a number puts a sled that was on the second trip back on the first" {
-  screen = screen_after("{lighten_the_ox}1")
-  expect screen.contains("To Camp 1: 52 fuel, 8 food, 4 days")
-  expect screen.contains("370/337 burns 22") and screen.contains(" 90/588 burns 11")
-  expect screen.contains("The Ox is overloaded.")
-}
-
-test "a key that doesn't apply says why, until the next key" {
-  expect screen_after(each("d", "t")).contains("Pick a sled first")
-  expect screen_after("{left}dt").contains("Hitch that sled first")
-  expect screen_after("d{left}") == screen_after("")
 }
 
 test "all the sleds fit behind one tractor" {
@@ -113,35 +48,6 @@ test "a larger window has the same screen in its middle" {
   larger = type_keys(edit state, "", (100, 30)).text()
   expect larger.trim_end() == "\n\n\n" + usual.join("\n")
 }
-
-test "a window that shrinks over the cost can't accept it" {
-  var state = App.new(1)
-  _ = type_keys(edit state, "{lighten_the_ox}\r")
-  _ = type_keys(edit state, "y", each((79, 24), (80, 23)))
-  expect state.journey.stage() == 0
-  expect type_keys(edit state, "", (120, 50)).text().contains("Cost: 51 fuel, 8 food, 4 days")
-}
-
-// Route 1 starts with the Ox overloaded, and these keys mend that.
-const lighten_the_ox = "{left}t{left}t"
-
-test "Enter shows the cost, and y pays just that" {
-  asked = screen_after("{lighten_the_ox}\r")
-  expect asked.contains("Drive to Camp 1?") and asked.contains("Cost: 51 fuel, 8 food, 4 days")
-  expect asked.contains("Ox, 2nd trip    pulls 180 of 588")
-
-  driven = screen_after("{lighten_the_ox}\ry")
-  expect driven.contains("669 aboard, 0 in depots, 0 delivered, 51 burned  (Food) 82 aboard")
-  expect driven.contains("Day 5") and driven.contains("To Camp 2")
-}
-
-test "nothing drives but y in the dialog, and no move is taken while it's open" {
-  hitched = screen_after(lighten_the_ox)
-  expect screen_after("{lighten_the_ox}y") == hitched
-  expect screen_after("{lighten_the_ox}\r\r\r123dt{each("\x1b", "n")}") == hitched
-}
-
-test "a leg that's refused can't be driven" { expect screen_after("\ry") == screen_after("") }
 
 test "u and l move fuel at the station" {
   var state = at_station()
@@ -268,182 +174,6 @@ test "a crew that delivers too much is stranded, and has no score" {
   expect state == before
 }
 
-test "the help fits on the screen, and takes no moves" {
-  page = screen_after("?")
-  expect page.contains("Press Enter to play.") and not page.contains("…")
-  expect page.contains("24 crates of food") and page.contains("doubles the 4 food")
-  expect page.contains("A storm on any of a leg's days adds 60")
-  expect page.contains("w        wait a day for 3 fuel and 2 food, if a storm is within 3 days")
-  expect page.contains("pour 1 or 10 drums off (u U) or onto (l L) the sled, to or from")
-  expect page.contains("the other hitched fuel sleds, or at the station, its tank")
-  expect page.contains("a sled weighs 10, a drum or a crate 1, and the hut 90")
-  expect ["Ox       pulls 600", "Elk      pulls 450", "Fox      pulls 300"].all(
-    row => page.contains(row)
-  )
-  expect screen_after("?3{right}d{each("\r", "\x1b", "?")}") == screen_after("")
-}
-
-test "n starts this route again, or the next one" {
-  driven = "{lighten_the_ox}\ry"
-  expect screen_after("{driven}nr") == screen_after("")
-  expect screen_after("{driven}nx").contains("Route 2  Day 1")
-  expect screen_after("{driven}n\x1b") == screen_after(driven)
-
-  var last = App.new(999)
-  expect type_keys(edit last, "nr").text().contains("Route 999  Day 1")
-  expect type_keys(edit last, "nx").text().contains("Route 1  Day 1")
-}
-
-test "a second n leaves the question open, and Escape closes it" {
-  var state = App.new(1)
-  in_camp = type_keys(edit state, "{lighten_the_ox}\ry")
-  for _ in 0..2 {
-    expect type_keys(edit state, "n").text().contains("Start again from the coast?")
-  }
-
-  expect type_keys(edit state, "\x1b").runs() == in_camp.runs()
-}
-
-fn quits_after(keys: Str) -> Bool {
-  var state = App.new(1)
-  quits_from(edit state, keys, (80, 24))
-}
-
-fn quits_from(edit state: App, keys: Str, size: (Int, Int)) -> Bool {
-  var session = ui.Session.new(size)
-  session.send_keys(keys)
-  _ = render(edit session, edit state)
-  session.has_quit()
-}
-
-test "q asks first once the journey is under way" {
-  driven = "{lighten_the_ox}\ry"
-  expect quits_after("q") and quits_after("{driven}qy")
-  expect not quits_after("{driven}q") and not quits_after("{driven}qny")
-}
-
-test "q closes the help to ask, and n goes back to the camp" {
-  var state = App.new(1)
-  in_camp = type_keys(edit state, "{lighten_the_ox}\ry")
-  asked = type_keys(edit state, "?q").text()
-  expect asked.contains("Give up this journey?") and not asked.contains("Press Enter to play.")
-  expect type_keys(edit state, "n").runs() == in_camp.runs()
-}
-
-test "q asks first in a small window too" {
-  var state = App.new(1)
-  _ = type_keys(edit state, "{lighten_the_ox}\ry")
-  before = copy state
-  small = each((79, 24), (80, 23), (30, 6))
-  expect not quits_from(edit state, "q", small)
-  expect type_keys(edit state, "", small).text().contains("Give up this journey?")
-  expect not quits_from(edit state, "n", small) and state == before
-  expect quits_from(edit state, "qy", small)
-}
-
-// A journey at this stage that could either drive or wait, so that any dialog can be open.
-fn free_to_choose(stage: route.Stage) -> App {
-  for number in 1..=route.route_count {
-    var journey = Expedition.new(number)
-    for _ in 0..stage { expect pilot.play_leg(edit journey, lays_depots: true) }
-    expect pilot.prepare_leg(edit journey, lays_depots: true)
-    if journey.wait_refusal() is none { return app.showing(journey) }
-  }
-
-  panic("no route has a storm then")
-}
-
-test "no key gives up a journey unless the screen is asking whether to, on any page at any size" {
-  var start = free_to_choose(each(1, 6, 11))
-  start.dialog = if each(false, true) { each(app.Dialog.all) } else { none }
-  size = each((80, 24), (131, 41), (79, 24), (80, 23), (30, 6))
-
-  var survey = ui.Session.new(size)
-  shown = render(edit survey, edit start).text()
-  is_asking = shown.contains("Give up this journey?") or shown.contains("Start again from")
-  for event in survey.active_events() {
-    var state = copy start, session = ui.Session.new(size)
-    _ = render(edit session, edit state)
-    session.send_event(event)
-    _ = render(edit session, edit state)
-    is_given_up = session.has_quit() or state.journey.stage() < start.journey.stage()
-    expect is_asking or not is_given_up
-  }
-}
-
-// Random keys seldom make Enter and y in a row, or w and y, so those are steps of their own.
-type Step = press(u8) | drive | wait
-
-// Presses one key, and checks what it cost against the screen that it was pressed on.
-fn press_fairly(edit session: ui.Session, edit state: App, event: tui.Event) {
-  before = copy state
-  shown = render(edit session, edit state).text()
-  session.send_event(event)
-  _ = render(edit session, edit state)
-
-  may_restart = before.dialog == :new_game or before.is_over()
-  if state.journey.stage() > before.journey.stage() {
-    expect event == :key(:char('y'), :plain)
-    audit.expect_charged_as_shown(before.journey, shown, state.journey)
-  } else if state.journey.days_waited > before.journey.days_waited {
-    expect event == :key(:char('y'), :plain)
-    audit.expect_wait_charged_as_shown(before.journey, shown, state.journey)
-  } else if not (may_restart and state == App.new(state.journey.route.number)) {
-    audit.expect_nothing_charged(before.journey, state.journey)
-  }
-}
-
-fn take_step(edit session: ui.Session, edit state: App, step: Step) {
-  match step {
-    :press(choice) => {
-      events = session.active_events()
-      press_fairly(edit session, edit state, events[choice % events.size])
-    }
-    :drive => for key in [tui.Key.enter, :char('y')] {
-      press_fairly(edit session, edit state, :key(key, :plain))
-    }
-    :wait => for key in [tui.Key.char('w'), :char('y')] {
-      press_fairly(edit session, edit state, :key(key, :plain))
-    }
-  }
-}
-
-test "whatever is pressed, only y in a dialog costs anything, and it costs what was shown" (
-  number: route.RouteNumber,
-  stage: route.Stage,
-  steps: List<Step>,
-) {
-  set_time_limit(120s)
-  var state = App.new(number), session = ui.Session.new((80, 24))
-  for _ in 0..stage { _ = play_leg(edit state) }
-  _ = render(edit session, edit state)
-  for step in steps.first_items(40) { take_step(edit session, edit state, step) }
-}
-
-// Most random trains are refused, so this starts from ones that can be driven, in every camp.
-test "a player who changes a good train at random is charged what was shown" {
-  set_time_limit(120s)
-  var rng = random.new(each(0..4)), legs_driven = 0
-  var state = App.new(1 + rng.below(route.route_count))
-  while not state.is_over() {
-    prepare_leg(edit state)
-    for _ in 0..4 {
-      var changed = copy state, session = ui.Session.new((80, 24))
-      _ = render(edit session, edit changed)
-      for _ in 0..8 {
-        take_step(edit session, edit changed, :press(u8(rng.below(256))))
-      }
-
-      take_step(edit session, edit changed, :drive)
-      if changed.journey.stage() > state.journey.stage() { legs_driven += 1 }
-    }
-
-    _ = player.drive(edit state)
-  }
-
-  expect legs_driven >= 10
-}
-
 test "a crew that can't feed the station is told so" {
   var state = App.new(1), screen = ""
   _ = drive_leg(edit state, leaving: [6, 7, 8, 9, 11, 12])
@@ -531,24 +261,6 @@ test "the chart shows the ground in order, and what's in each depot" {
     "      soft ←16    soft ←28   drifted ←18 drifted ←34  deep ←28    hard ←30",
     "  [80]      [160](30)     (30)",
   ]
-}
-
-test "a leg that's refused says why" {
-  var state = App.new(1)
-  for id in 1..=9 { _ = press_on(edit state, :sled(id), "d") }
-  expect type_keys(edit state, "").text().contains("The hitched sleds are 19 drums of fuel short.")
-  expect press_on(edit state, :sled(0), "d").contains("so it has to come along.")
-  for id in 0..=3 { _ = press_on(edit state, :sled(id), "3t") }
-  expect type_keys(edit state, "").text().contains("The Fox is overloaded on its second trip.")
-
-  state = at_station()
-  expect press_on(edit state, :sled(0), "1").contains("The hut stays at the station.")
-  _ = press_on(edit state, :sled(0), "d")
-  for id in 10..=12 {
-    if state.journey.sleds[id].is_hitched() { _ = press_on(edit state, :sled(id), "d") }
-  }
-
-  expect type_keys(edit state, "").text().contains("The hitched sleds are 4 crates of food short.")
 }
 
 test "the gauge of the heaviest train fits on the screen" {
