@@ -235,3 +235,33 @@ test "a crew that's told that it has enough gets home, wherever its fuel is and 
 
   expect journeys >= 400
 }
+
+test "a wait never leaves less fuel than its dialog showed, and leaves just the food that it showed" {
+  set_time_limit(120s)
+  var rng = random.new(each(0..4)), as_feared = 0, better = 0
+  for _ in 0..2500 {
+    var journey = setup.random_camp(edit rng)
+    if journey.wait_refusal() is not none { continue }
+    shown = estimate(journey, :after_wait)
+    journey.wait()
+    real = estimate(journey)
+
+    expect real.spare_food == shown.spare_food and real.way.fuel <= shown.way.fuel
+    if journey.stage() >= route.leg_count {
+      (some(before), some(after)) =
+        (shown.spare_fuel, real.spare_fuel) else panic("it's homeward bound")
+      expect before.cautious <= after.cautious <= after.if_calm <= before.if_calm
+    }
+
+    // The forecast's new day is all that the dialog couldn't know.
+    if journey.forecast()[5] is :storm {
+      expect real.way == shown.way and real.spare_fuel?.cautious == shown.spare_fuel?.cautious
+      as_feared += 1
+    } else {
+      expect real.spare_fuel?.if_calm == shown.spare_fuel?.if_calm
+      if real.way.fuel < shown.way.fuel { better += 1 }
+    }
+  }
+
+  expect as_feared >= 50 and better >= 50
+}

@@ -1,4 +1,5 @@
 // Sleds, weather and crews for the tests to start from.
+import random
 import ./app { App }
 import ./expedition { Expedition }
 import ./route { Leg, Route, RouteNumber, Stage }
@@ -53,6 +54,31 @@ pub const homeward_crew = Crew {
   stage: route.leg_count,
   day: 15,
   train: [fuel_sled(80), fuel_sled(80), food_sled(30)],
+}
+
+// Any camp on any route, with the sleds loaded, hitched and left in depots at random. Many are
+// nearly empty, so that a wait runs them dry.
+pub fn random_camp(edit rng: random.Rng) -> Expedition {
+  stage = rng.between(1, route.last_stage - 1)
+  var train = List<Sled>()
+  for sled in Expedition.new(1).sleds[1..] {
+    amount = rng.between(0, if rng.below(3) == 0 { 3 } else { sled.amount })
+    place = if rng.below(2) == 0 {
+      Place.parked(rng.between(route.coast, route.station))
+    } else {
+      :hitched(Tractor.all[rng.below(3)], if rng.below(12) == 0 { :second } else { :first })
+    }
+
+    train.push(Sled { ..sled, amount, place })
+  }
+
+  Crew {
+    route: :number(rng.between(1, route.route_count)),
+    stage,
+    day: rng.between(3, 40),
+    order: tractors.all_orders[rng.below(6)],
+    train,
+  }.journey()
 }
 
 pub fn behind(tractor: Tractor) -> Place { :hitched(tractor, :first) }

@@ -1,11 +1,11 @@
-// Pouring fuel between sleds, by the keys.
+// Pouring fuel between sleds.
 import random
-import ./audit
-import ./app { App, Pick }
-import ./setup { Crew, behind, drifted_flat, every_leg, food_sled, fuel_sled, hut }
-import ./player { press_on, type_keys }
-import ./route { Leg, Stage }
-import ./sleds { Place, Sled, SledId }
+import ../app { App, Pick }
+import ../audit
+import ../player { press_on, type_keys }
+import ../route { Leg, Stage }
+import ../setup { Crew, behind, drifted_flat, every_leg, food_sled, fuel_sled, hut }
+import ../sleds { Place, Sled, SledId }
 
 const no_room = "No other hitched sled has room for fuel."
 const no_fuel = "No other hitched sled has fuel."
