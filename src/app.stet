@@ -6,7 +6,8 @@ import ./stranding { Prospect }
 import ./tractors { Position, Tractor }
 import ./waiting
 
-const depot_row = 3
+// In `App.rows`, the depot comes after the three trains.
+const cursor_row_of_depot = 3
 
 // What the cursor is on.
 pub type Pick = tractor(Tractor) | sled(SledId)
@@ -102,9 +103,9 @@ pub fn App.move_cursor(edit self, right: Int, down: Int) {
   // The depot has no tractor, so its first sled is under the trains' second column.
   shift = if from == to {
     0
-  } else if from == depot_row {
+  } else if from == cursor_row_of_depot {
     1
-  } else if to == depot_row {
+  } else if to == cursor_row_of_depot {
     -1
   } else {
     0

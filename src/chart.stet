@@ -13,7 +13,7 @@ const sea_level_row = 2
 const camp_row = 3
 const ground_row = 4
 const snow_row = 5
-const depot_row = 6
+const depot_totals_row = 6
 
 // Heights are in eighths of a row.
 const blocks = [" ", "▁", "▂", "▃", "▄", "▅", "▆", "▇", "█"]
@@ -89,7 +89,7 @@ fn draw_depot(edit frame: Frame, journey: Expedition, camp: Camp) {
   drums = if fuel > 0 { "[{fuel}]" } else { "" }
   crates = if food > 0 { "({food})" } else { "" }
   column = column_of(camp) - (drums.size + crates.size) / 2
-  paint.line(edit frame, column, depot_row, [(drums, paint.fuel), (crates, paint.food)])
+  paint.line(edit frame, column, depot_totals_row, [(drums, paint.fuel), (crates, paint.food)])
 }
 
 fn draw_ice(edit frame: Frame, column: Int, eighths: Int, style: Style) {

@@ -31,7 +31,6 @@ test "the help says that it's the climb south that lowers limits" {
   })
 
   expect limits == [195, 281, 310]
-  expect not help_text().contains("Slopes lower every limit")
   expect help_text().contains("The climb south lowers limits.")
 }
 

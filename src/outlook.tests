@@ -104,7 +104,7 @@ test "on the way south, the legs still to drive push the way home out of the for
   expect counted_skies(journey, :storm) == skies
 }
 
-test "with no storm in sight, a gambler's margin is what it was before there was weather" {
+test "with no storm in sight, a gambler's margin is what six calm legs would leave" {
   journey = Crew { ..homeward_crew, route: :with_weather("......") }.journey()
   expect estimate(journey).spare_fuel?.if_calm == 34
 }

@@ -9,13 +9,8 @@ type Crates = Int where 0 <= it <= 30
 const here: Camp = 3
 
 fn plan_with(leg: Leg, fuel: [Drums], food: Crates, handover: Size = 0) -> Plan {
-  var train = [
-    Sled.full(:hut, :parked(here)),
-    Sled { cargo: :food, amount: food, place: :parked(here) },
-  ].map(sled => sled)
-  for amount in fuel {
-    train.push(Sled { cargo: :fuel, amount, place: :parked(here) })
-  }
+  var train: List<Sled> = [Sled.full(:hut, :parked(here)), food_sled(food, :parked(here))]
+  for amount in fuel { train.push(fuel_sled(amount, :parked(here))) }
 
   Plan { leg, order: tractors.heaviest_first, sleds: train, handover }
 }
@@ -157,7 +152,7 @@ test "a few drums on each of many sleds are searched in good time" {
 }
 
 // This is the search's worst case: a long climb with the hut and every food sled, and a drum too
-// few. more.
+// few.
 test "the ways of pouring are searched in good time" {
   set_time_limit(120s)
   var next = plan_with(Leg { km: 90, snow: :hard, slope: :steep }, List.filled(9, 0), 12, 24)

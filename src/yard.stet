@@ -8,8 +8,8 @@ import ./sleds { Sled, SledId }
 import ./tractors { Position, Tractor, Trip }
 
 const rows_per_train = 3
-const depot_row = 3 * rows_per_train
-pub const height = depot_row + 2
+const parked_sleds_row = 3 * rows_per_train
+pub const height = parked_sleds_row + 2
 
 // These leave room for all the sleds behind one tractor.
 const tractor_column = 7
@@ -31,11 +31,16 @@ pub fn draw(edit frame: Frame, state: App, next: Plan) {
   for position in 0..=2 { draw_train(edit frame, state, next, position) }
 
   camp = state.journey.camp()
-  frame.put(1, depot_row, if camp == route.station { "d Station" } else { "d Depot" }, paint.strong)
+  frame.put(
+    1,
+    parked_sleds_row,
+    if camp == route.station { "d Station" } else { "d Depot" },
+    paint.strong,
+  )
   parked = state.sleds_in(:parked(camp))
-  draw_sleds(edit frame, state, parked, train_column, depot_row, " ╚══╝")
+  draw_sleds(edit frame, state, parked, train_column, parked_sleds_row, " ╚══╝")
   if parked.is_empty() {
-    frame.put(train_column + 1, depot_row, "nothing left here", paint.faint)
+    frame.put(train_column + 1, parked_sleds_row, "nothing left here", paint.faint)
   }
 }
 

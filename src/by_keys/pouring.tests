@@ -170,7 +170,7 @@ test "the keys pour as the rule says, with ties and with sleds in this depot and
   here = Place.parked(route.camp_at(stage))
   places = [here, :parked(3), :hitched(:ox, :first), :hitched(:ox, :second), :hitched(:elk, :first)]
   amounts = [0, 1, 4, 40, 76, 79, 80]
-  var train = [fuel_sled(80, here), fuel_sled(40)].map(sled => sled)
+  var train: List<Sled> = [fuel_sled(80, here), fuel_sled(40)]
   for _ in 0..rng.below(8) {
     train.push(fuel_sled(amounts[rng.below(amounts.size)], places[rng.below(places.size)]))
   }

@@ -4,7 +4,7 @@ import ../player { press_on, type_keys }
 import ../route { Leg }
 import ../setup { Crew, every_leg, food_sled, fuel_sled, heavy_train, hut }
 
-test "on day 1 there's no storm to wait out, and the first leg costs what it always did" {
+test "on day 1 there's no storm to wait out, and neither w nor y changes anything" {
   var state = App.new(42)
   screen = type_keys(edit state, "w").text()
   expect screen.contains("To Camp 1: 72 fuel, 4 food, 2 days")
