@@ -1,5 +1,5 @@
 // What the help and README.md say, compared with the game itself.
-import ./player { right, screen_after }
+import ./player { lighten_the_ox, right, screen_after }
 import ./route { Heading, Leg, Route }
 import ./tractors { Order, Tractor, Trip }
 import ./weather { Sky }
@@ -22,6 +22,12 @@ test "the help fits on the screen, and takes no moves" {
     row => page.contains(row)
   )
   expect screen_after("?3{right}d{each("\r", "\x1b", "?")}") == screen_after("")
+}
+
+test "the picture in README.md is the screen that its keys lead to" {
+  page = readme.utf8_lossy()
+  expect page.words().list().join(" ").contains("Press Left, `t`, Left, `t`,")
+  expect page.contains("```\n{screen_after(lighten_the_ox).trim_end()}\n```")
 }
 
 test "the help says that it's the climb south that lowers limits" {

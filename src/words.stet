@@ -71,7 +71,7 @@ pub fn destination(journey: Expedition) -> Text {
   route.camp_name(route.camp_at(journey.stage() + 1))
 }
 
-// A sound game with a few depots delivers 140 to 200, depending on the route.
+// A test player that lays depots, but neither pours nor waits, delivers 140 to 200 on most routes.
 pub table verdict(score: Int) -> Str {
   0         => "A long drive to deliver a hut."
   1..=99    => "The station will winter in the dark."
