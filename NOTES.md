@@ -29,7 +29,7 @@ None.
   `l`), or no other hitched sled has room or fuel. `U` and `L` move what they can, and are only
   refused if that's nothing.
 - Whether a crew is stranded is decided after every leg and every wait. One that can drive or wait
-  plays on, even if it can't get home.
+  plays on, even if it can't get home, and one that can only wait is told so.
 - The estimate of the way home takes the next leg as it's hitched. It takes each later leg on the
   days when it would then be driven. For those it supposes the best order, no second trips, and that
   empty sleds are dropped, and it allows about a drum a leg extra. It counts the sleds that the fuel

@@ -16,8 +16,8 @@ That starts route 1. To choose another, run `tmp/main --route 42` or `tmp/main -
 routes, and a number always gives the same ground and weather. Nothing is saved.
 
 ## A first leg
-Start route 1, and press Enter to close the help. The Ox is overloaded, so two of its sleds will
-have to go on a second trip. Press Left, `t`, Left, `t`, and you'll see this screen.
+Start route 1, and press Enter to close the help. The Ox is overloaded, so put two of its sleds on a
+second trip. Press Left, `t`, Left, `t`, and you'll see this screen.
 ```
  SLED TRAINS SOUTH  Route 1  Day 1: calm, then calm calm calm calm STORM
                                                                             ⌂
